@@ -1,0 +1,86 @@
+// How young rice stands up to ducks. This is the only file that can flatten a plant.
+
+pub const plants_per_patch = 4
+
+// This many ducks on one patch are a crowd.
+pub const crowd_size = 4
+
+// A crowd that's only passing raises no warning. One that stays is warned for two seconds, and
+// then flattens a plant every half second. There are 60 ticks in a second.
+const passing_ticks = 36
+pub const warning_ticks = 120
+const trampling_ticks = 30
+const warning_end = passing_ticks + warning_ticks
+
+// A patch recovers this many times as fast as it tires.
+const recovery_rate = 3
+
+type Plants = Int where 0 <= it <= plants_per_patch
+type Strain = Int where 0 <= it < warning_end + trampling_ticks
+
+pub type Patch { pub readonly standing: Plants = plants_per_patch, strain: Strain = 0 }
+
+pub fn Patch.new() -> Patch {
+  claim result.standing == plants_per_patch and not result.is_warning()
+
+  Patch {}
+}
+
+// Whether the patch shows its warning ring.
+pub fn Patch.is_warning(self) -> Bool { @strain > passing_ticks }
+
+// How much of the warning has run, from 0 to `warning_ticks`.
+pub fn Patch.warned_ticks(self) -> Int { (@strain - passing_ticks).clamp(0, warning_ticks) }
+
+pub fn Patch.is_warning_over(self) -> Bool { @warned_ticks() == warning_ticks }
+
+// Lives through one tick with this many ducks on the patch.
+pub fn Patch.endure(edit self, ducks: Int) {
+  claim old @standing - 1 <= @standing <= old @standing
+  claim if @standing < old @standing { ducks >= crowd_size and old @is_warning_over() }
+  claim @warned_ticks() <= old @warned_ticks() + (if ducks >= crowd_size { 1 } else { 0 })
+
+  if ducks < crowd_size or @standing == 0 {
+    @strain = max(@strain - recovery_rate, 0)
+  } else if @strain + 1 < warning_end + trampling_ticks {
+    @strain += 1
+  } else {
+    @standing -= 1
+    @strain = warning_end
+  }
+}
+
+// Whatever ducks come and go, a plant falls only under a crowd that has already stood there for
+// two whole seconds, with the warning showing all the while.
+pub proof fn only_falls_after_a_warning(history: [Int], ducks: Int) {
+  claim if after(history + [ducks]).standing < after(history).standing {
+    ducks >= 4 and crowded_under_warning(history) >= 120
+  }
+
+  warning_never_runs_fast(history)
+}
+
+proof fn warning_never_runs_fast(history: [Int]) {
+  claim after(history).warned_ticks() <= crowded_under_warning(history)
+
+  if history.size > 0 { warning_never_runs_fast(history[..history.size - 1]) }
+}
+
+// What's become of a new patch, given how many ducks were on it at each tick.
+spec fn after(history: [Int]) -> Patch {
+  ducks = history.last() else return Patch()
+  after(history[..history.size - 1]).enduring(ducks)
+}
+
+fn Patch.enduring(self, ducks: Int) -> Patch {
+  var patch = self
+  patch.endure(ducks)
+  patch
+}
+
+// How many ticks have had a crowd since the warning last came on.
+spec fn crowded_under_warning(history: [Int]) -> Int {
+  ducks = history.last() else return 0
+  if not after(history).is_warning() { return 0 }
+  crowded_under_warning(history[..history.size - 1]) + (if ducks >= 4 { 1 } else { 0 })
+}
