@@ -1,0 +1,87 @@
+// Everything that grows or creeps in the terraces: the rice, the weeds and the snails.
+import random { Rng }
+import ./hillside { Area, Hillside }
+import ./rice { Patch }
+import ./vector { Spot, Vector }
+
+// A duck is on a patch if it's this near to the middle of it.
+pub const patch_radius = 33.0
+const patch_spacing = 48.0
+
+// A weed takes this many ticks of one duck's nibbling.
+pub const weed_toughness = 42
+const snails_per_bed = 4
+const snail_return_ticks = 600
+
+pub data Rice { at: Vector, patch: Patch }
+
+pub data Weed { at: Vector, toughness: Int = weed_toughness, eaten_at: Int? = none }
+
+pub fn Weed.is_growing(self) -> Bool { @eaten_at is none }
+
+pub data SnailBed { spot: Spot, snails: Int = snails_per_bed, eaten: Int = 0 }
+
+pub data Crop { rice: List<Rice> = [], weeds: List<Weed> = [], beds: List<SnailBed> = [] }
+
+// A hillside is sown the same way every day, so that one day's work can be compared with another's.
+pub fn Crop.new(hillside: Hillside) -> Crop {
+  var crop = Crop {}, rng = random.new(hillside.plots.size)
+  for terrace in hillside.terraces() {
+    water = terrace.water()
+    crop.rice.append(planted_rows(water))
+    crop.weeds.append(thickets(water, edit rng))
+    bed = water.at(0.15 + 0.7 * rng.float(), 0.5)
+    crop.beds.push(SnailBed { spot: Spot { x: bed.x.to_int_clamped(), y: bed.y.to_int_clamped() } })
+  }
+
+  crop
+}
+
+fn planted_rows(water: Area) -> List<Rice> {
+  columns = (water.width() / patch_spacing).to_int_clamped(1, 100)
+  var rice = List<Rice>()
+  for down in [0.26, 0.76] {
+    for column in 0..columns {
+      rice.push(Rice { at: water.at((F64(column) + 0.5) / F64(columns), down), patch: Patch() })
+    }
+  }
+
+  rice
+}
+
+// Weeds grow in thickets, which tempt a flock to stay in one place for too long.
+fn thickets(water: Area, edit rng: Rng) -> List<Weed> {
+  count = (water.width() / 110.0).round().to_int_clamped(1, 100)
+  var weeds = List<Weed>()
+  for thicket in 0..count {
+    middle =
+      water.at((F64(thicket) + 0.2 + 0.6 * rng.float()) / F64(count), 0.2 + 0.6 * rng.float())
+    for _ in 0..12 {
+      at = middle + Vector { x: rng.normal() * 28.0, y: rng.normal() * 22.0 }
+      has_room = not weeds.any(weed => weed.at.is_within(13.0, at))
+      if has_room
+          and water.covers(at + Vector { y: -4.0 })
+          and water.covers(at + Vector { y: 4.0 }) {
+        weeds.push(Weed { at })
+      }
+    }
+  }
+
+  weeds
+}
+
+// How many of these ducks are on the patch.
+pub fn Rice.ducks_on(self, ducks: [Vector]) -> Size {
+  ducks.count(duck => duck.is_within(patch_radius, @at))
+}
+
+// The rice lives through one tick, with ducks at these places.
+pub fn Crop.bear(edit self, ducks: [Vector]) {
+  for edit rice in @rice { rice.patch.endure(rice.ducks_on(ducks)) }
+}
+
+// Snails creep back to their beds, so it pays a duck to remember them.
+pub fn Crop.let_snails_return(edit self, tick: Int) {
+  if tick % snail_return_ticks != 0 { return }
+  for edit bed in @beds { bed.snails = min(bed.snails + 1, snails_per_bed) }
+}

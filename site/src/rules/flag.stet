@@ -1,0 +1,26 @@
+// The flag at the end of the keeper's pole.
+import ./vector { Vector }
+
+pub const pole_reach = 200.0
+
+// A long pole can't be whipped about, so the flag moves at most this far in a tick.
+const top_speed = 11.0
+
+pub data Flag {
+  at: Vector,
+  // The flag's recent velocity, in units a tick, which shows the ducks where it's heading.
+  drift: Vector = Vector {},
+  is_flapping: Bool = false,
+}
+
+// Swings toward `aim` for one tick, as far as a pole that's held at `hands` will reach.
+pub fn Flag.swing(edit self, hands: Vector, aim: Vector) {
+  wanted = within_reach(hands, aim)
+  next = within_reach(hands, @at + ((wanted - @at) * 0.2).limited_to(top_speed))
+  @drift += (next - @at - @drift) * 0.06
+  @at = next
+}
+
+fn within_reach(hands: Vector, point: Vector) -> Vector {
+  hands + (point - hands).limited_to(pole_reach)
+}
