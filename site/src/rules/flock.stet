@@ -1,0 +1,93 @@
+// The flock, and the gate that it goes out and comes home by.
+import ./crop { Crop }
+import ./duck { Duck, Temper }
+import ./flag { Flag }
+import ./hillside { Hillside }
+import ./steering { Neighbor, choose_way, senses_at }
+import ./vector { Vector }
+
+const gate_reach = 20.0
+
+const tempers: [Temper; 6] = [:bold, :shy, :steady, :shy, :bold, :steady]
+
+pub type Flock {
+  pub readonly size: Size,
+  // The ducks at home are in the order that they came in.
+  pub readonly home: List<Duck>,
+  pub readonly out: List<Duck> = [],
+}
+  // Ducks at home and ducks still out always total the starting flock.
+  claim @home.size + @out.size == @size
+  // They're the same ducks, too. Each is in one place, so none is lost or counted twice.
+  claim every number in 0..@size { numbered(@home, number) + numbered(@out, number) == 1 }
+
+spec fn numbered(ducks: [Duck], number: Int) -> Int { ducks.count(duck => duck.number == number) }
+
+pub fn Flock.new(size: Size, gate: Vector) -> Flock {
+  claim result.size == size and result.out.is_empty()
+
+  var home = List<Duck>()
+  for number in 0..size {
+    home.push(Duck(number, tempers[number % 6], perch(gate, number)))
+  }
+
+  Flock { size, home }
+}
+
+// Where the duck that came home in this place stands in the yard. The first stands furthest in.
+fn perch(gate: Vector, place: Size) -> Vector {
+  (column, row) = (F64(place / 4), F64(place % 4))
+  gate + Vector {
+    x: -172.0 + column * 23.0 + row * 3.0,
+    y: -26.0 + row * 20.0 + F64(place / 4 % 2) * 5.0,
+  }
+}
+
+// Lets the next duck out, if it has got to the gate.
+pub fn Flock.let_one_out(edit self, gate: Vector) {
+  next = @home.last() else return
+  if next.at.x < gate.x { return }
+  @out.push(@home.remove(@home.size - 1))
+}
+
+// Counts one duck home, if there's one at the gate.
+pub fn Flock.count_one_in(edit self, gate: Vector) -> Bool {
+  claim result == (old @out).any(duck => duck.at.is_within(gate_reach, gate))
+  claim @home.size == old @home.size + (if result { 1 } else { 0 })
+
+  first = @out.find_where(duck => duck.at.is_within(gate_reach, gate)) else return false
+  @home.push(@out.remove(first))
+  true
+}
+
+// The ducks at home go to their perches, but while the flock is leaving, the next few make for the
+// water.
+pub fn Flock.move_in_yard(edit self, gate: Vector, is_leaving: Bool) {
+  first_to_leave = if is_leaving { @home.size - 6 } else { @home.size }
+  for place, edit duck in @home {
+    duck.waddle_to(
+      if place >= first_to_leave { gate + Vector { x: 14.0 } } else { perch(gate, place) }
+    )
+  }
+}
+
+// Every duck that's out looks round, eats and moves for one tick.
+pub fn Flock.forage(
+  edit self,
+  hillside: Hillside,
+  edit crop: Crop,
+  flag: Flag,
+  supper: Vector?,
+  tick: Int,
+) {
+  // The ducks all choose from the same moment, so that their order gives none an advantage.
+  everyone = @out.map(duck => Neighbor { at: duck.at, velocity: duck.velocity })
+  for index, edit duck in @out {
+    others = everyone[..index] + everyone[index + 1..]
+    duck.look_for_snails(crop.beds)
+    duck.feed(edit crop, tick)
+    duck.swim(choose_way(duck, senses_at(duck.at, flag, others, crop.weeds, supper)), hillside)
+  }
+}
+
+pub fn Flock.places(self) -> List<Vector> { @out.map(duck => duck.at) }

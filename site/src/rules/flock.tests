@@ -1,0 +1,51 @@
+import ./hills { Hill }
+
+const steps = Hill.steps.hillside()
+const gate = steps.gate()
+
+fn let_out(size: Size) -> Flock {
+  var flock = Flock(size, gate)
+  for _ in 0..900 {
+    flock.move_in_yard(gate, true)
+    flock.let_one_out(gate)
+  }
+
+  flock
+}
+
+fn Flock.follow(edit self, flag: Vector, supper: Vector?, ticks: Int) {
+  var crop = Crop {}
+  for tick in 0..ticks {
+    @forage(steps, edit crop, Flag { at: flag }, supper, tick)
+    if supper is not none { _ = @count_one_in(gate) }
+  }
+}
+
+test "the whole flock walks out through the gate, into the pond" {
+  flock = let_out(24)
+  expect flock.home.is_empty() and flock.out.size == 24
+  expect flock.out.all(duck => steps.has_room_for_duck(duck.at))
+}
+
+test "the flock follows the flag over a bank, and is counted home when it's led to supper" {
+  var flock = let_out(12)
+  flock.follow(Vector { x: 450.0, y: 660.0 }, none, 200)
+  flock.follow(Vector { x: 600.0, y: 660.0 }, none, 400)
+  expect flock.out.all(duck => duck.at.x > 520.0)
+
+  flock.follow(Vector { x: 600.0, y: 660.0 }, gate, 300)
+  expect flock.home.is_empty()
+  flock.follow(Vector { x: 400.0, y: 660.0 }, gate, 600)
+  expect flock.home.map(duck => duck.number).sorted() == List.filled_by(12, number => number)
+}
+
+test "shy ducks end up nearer to the middle of a resting flock than bold ones" {
+  var flock = let_out(18)
+  flag = Vector { x: 380.0, y: 660.0 }
+  flock.follow(flag, none, 900)
+  spreads = [Temper.shy, Temper.bold].map(temper => {
+    flock.out.filter(duck => duck.temper == temper).sum(duck => duck.at.distance_to(flag))
+  })
+
+  expect spreads[0] * 1.5 < spreads[1]
+}

@@ -1,0 +1,107 @@
+// How a duck chooses its way. It's given only what it can see, and has only its own memory besides.
+import ./crop { Weed }
+import ./duck { Duck }
+import ./flag { Flag }
+import ./vector { Vector }
+
+pub const flag_sight = 270.0
+pub const neighbor_sight = 90.0
+pub const weed_sight = 46.0
+pub const supper_sight = 150.0
+
+pub const flap_range = 105.0
+
+// Where another duck is, and how it's moving.
+pub data Neighbor { at: Vector, velocity: Vector }
+
+pub data Senses {
+  flag: Flag? = none,
+  neighbors: List<Neighbor> = [],
+  weed: Vector? = none,
+  // The grain that's put down at the gate at sunset.
+  supper: Vector? = none,
+}
+
+// What a duck at `eye` can see, out of all that's on the hillside.
+pub fn senses_at(
+  eye: Vector,
+  flag: Flag,
+  others: [Neighbor],
+  weeds: [Weed],
+  supper: Vector?,
+) -> Senses {
+  claim (result.flag is not none) == eye.is_within(flag_sight, flag.at)
+  claim every neighbor in result.neighbors { eye.is_within(neighbor_sight, neighbor.at) }
+  claim if result.weed is some(at) { eye.is_within(weed_sight, at) }
+  claim if result.supper is some(at) { eye.is_within(supper_sight, at) }
+
+  near_weeds = weeds.filter(weed => weed.is_growing() and eye.is_within(weed_sight, weed.at))
+  Senses {
+    flag: if eye.is_within(flag_sight, flag.at) { flag } else { none },
+    neighbors: others.filter(other => eye.is_within(neighbor_sight, other.at)),
+    weed: near_weeds.min_by(weed => eye.distance_to(weed.at))?.at,
+    supper: if supper is some(at) and eye.is_within(supper_sight, at) { at } else { none },
+  }
+}
+
+// The way that the duck wants to go. A length of 1 or more means as fast as it can.
+pub fn choose_way(duck: Duck, senses: Senses) -> Vector {
+  if senses.supper is some(grain) {
+    return (grain - duck.at).with_length(1.6) + elbow_room(duck, senses.neighbors) * 0.4
+  }
+
+  flag_pull = senses.flag.map(flag => pull_of_flag(duck, flag)) else Vector {}
+  flag_pull + pull_of_neighbors(duck, senses) + pull_of_food(duck, senses)
+}
+
+// Bold ducks make for where the flag is going, and shy ones for where it has been.
+fn pull_of_flag(duck: Duck, flag: Flag) -> Vector {
+  distance = duck.at.distance_to(flag.at)
+  if flag.is_flapping {
+    return (duck.at - flag.at).with_length(3.0 * fade(distance, 40.0, flap_range))
+  }
+
+  goal = flag.at + (flag.drift * duck.temper.lead).limited_to(75.0)
+  ((goal - duck.at) / 70.0).limited_to(1.15) * fade(distance, flag_sight - 70.0, flag_sight)
+}
+
+// A flock with no flag to follow has nothing to do, and huddles.
+fn pull_of_neighbors(duck: Duck, senses: Senses) -> Vector {
+  neighbors = senses.neighbors
+  if neighbors.is_empty() { return Vector {} }
+
+  var middle = Vector {}, flow = Vector {}
+  for neighbor in neighbors {
+    middle += neighbor.at / F64(neighbors.size)
+    flow += neighbor.velocity / F64(neighbors.size)
+  }
+
+  clinginess = duck.temper.clinginess + (if senses.flag is none { 0.5 } else { 0.0 })
+  ((middle - duck.at) / 35.0).limited_to(1.0) * clinginess
+    + flow * 0.12
+    + elbow_room(duck, neighbors)
+}
+
+fn elbow_room(duck: Duck, neighbors: [Neighbor]) -> Vector {
+  var push = Vector {}
+  for neighbor in neighbors {
+    closeness = fade(duck.at.distance_to(neighbor.at), 0.0, duck.temper.space)
+    push += (duck.at - neighbor.at).with_length(closeness * 2.2)
+  }
+
+  push
+}
+
+// A flag that's close by keeps a duck's mind off snails, unless they're closer still.
+fn pull_of_food(duck: Duck, senses: Senses) -> Vector {
+  weed_pull = senses.weed.map(weed => (weed - duck.at).with_length(0.6)) else Vector {}
+  snails = duck.craving()?.vector() else return weed_pull
+  hold = senses.flag.map(flag => fade(duck.at.distance_to(flag.at), 85.0, 150.0)) else 0.0
+  temptation = max(1.0 - hold, fade(duck.at.distance_to(snails), 50.0, 90.0))
+  ((snails - duck.at) / 12.0).limited_to(1.5) * temptation + weed_pull * (1.0 - temptation)
+}
+
+// This is 1 as far as `near`, and falls to 0 at `far`.
+fn fade(distance: F64, near: F64, far: F64) -> F64 {
+  ((far - distance) / (far - near)).clamp(0.0, 1.0)
+}
