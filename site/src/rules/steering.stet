@@ -4,7 +4,7 @@ import ./duck { Duck }
 import ./flag { Flag }
 import ./vector { Vector }
 
-pub const flag_sight = 270.0
+pub const flag_sight = 320.0
 pub const neighbor_sight = 90.0
 pub const weed_sight = 46.0
 pub const supper_sight = 150.0

@@ -42,7 +42,7 @@ test "a duck sees what's near, and the nearest weed that's still growing" {
   weeds = [eaten, Weed { at: Vector { x: 40.0 } }, Weed { at: Vector { x: -30.0 } }]
   others = [neighbor_at(89.0), neighbor_at(91.0)]
   senses =
-    senses_at(Vector {}, Flag { at: Vector { x: 271.0 } }, others, weeds, Vector { x: 149.0 })
+    senses_at(Vector {}, Flag { at: Vector { x: 321.0 } }, others, weeds, Vector { x: 149.0 })
   expect senses == Senses {
     neighbors: [neighbor_at(89.0)],
     weed: Vector { x: -30.0 },

@@ -1,0 +1,117 @@
+// One day on a hillside, from the opening of the gate until dark.
+import ./crop { Crop }
+import ./flag { Flag }
+import ./flock { Flock }
+import ./hills { Hill }
+import ./hillside { Hillside }
+import ./keeper { Direction, Keeper }
+import ./rice { crowd_size }
+import ./vector { Vector }
+
+pub const ticks_per_second = 60
+
+// There's this long between sunset and dark, in which to bring the flock home.
+pub const dusk_ticks = 30 * ticks_per_second
+
+// The gate takes one duck at a time, and the day lingers a moment after the last.
+const gate_ticks = 14
+const lingering_ticks = 100
+
+const steps_per_tick = 3
+
+pub type Phase = daylight | dusk | night
+
+// What the player is doing. With no aim, the flag is carried along where it is.
+pub data Controls { walk: List<Direction> = [], aim: Vector? = none, is_flapping: Bool = false }
+
+pub type Day {
+  pub readonly hill: Hill,
+  pub readonly hillside: Hillside,
+  pub readonly keeper: Keeper,
+  pub readonly flag: Flag,
+  pub readonly flock: Flock,
+  pub readonly crop: Crop,
+  pub readonly tick: Int = 0,
+  pub readonly sunset_at: Int,
+  pub readonly last_counted_at: Int = 0,
+}
+  claim @flock.home.size + @flock.out.size == @hill.ducks
+  claim @hillside.is_bank(@keeper.spot)
+
+pub fn Day.new(hill: Hill) -> Day {
+  hillside = hill.hillside()
+  Day {
+    hill,
+    hillside,
+    keeper: Keeper(hillside),
+    flag: Flag { at: hillside.pond().water().at(0.6, 0.5) },
+    flock: Flock(hill.ducks, hillside.gate()),
+    crop: Crop(hillside),
+    sunset_at: hill.daylight_seconds * ticks_per_second,
+  }
+}
+
+pub fn Day.phase(self) -> Phase {
+  if @tick < @sunset_at { return :daylight }
+  is_all_home = @flock.out.is_empty() and @tick >= @last_counted_at + lingering_ticks
+  if is_all_home or @tick >= @sunset_at + dusk_ticks { :night } else { :dusk }
+}
+
+// The whole seconds until sunset, or after sunset, until dark.
+pub fn Day.seconds_left(self) -> Int {
+  end = if @phase() == :daylight { @sunset_at } else { @sunset_at + dusk_ticks }
+  (end - @tick).ceil_div(ticks_per_second)
+}
+
+// Brings the sunset forward, for a keeper who has finished early.
+pub fn Day.call_home(edit self) { @sunset_at = min(@sunset_at, @tick) }
+
+// Moves the day on by one tick.
+pub fn Day.advance(edit self, controls: Controls) {
+  // Rice never grows back, and falls only where ducks are crowding it and its warning has run out.
+  claim @crop.rice.size == old @crop.rice.size
+  claim every index, before in old @crop.rice {
+    @crop.rice[index].patch.standing == before.patch.standing
+      or (@crop.rice[index].patch.standing == before.patch.standing - 1
+        and before.patch.is_warning_over()
+        and before.ducks_on(old @flock.places()) >= crowd_size)
+  }
+
+  // A warning runs no faster than the clock, and only while there's a crowd.
+  claim every index, before in old @crop.rice {
+    @crop.rice[index].patch.warned_ticks()
+      <= before.patch.warned_ticks()
+        + (if before.ducks_on(old @flock.places()) >= crowd_size { 1 } else { 0 })
+  }
+
+  phase = @phase()
+  if phase == :night { return }
+  @tick += 1
+  @crop.bear(@flock.places())
+  @crop.let_snails_return(@tick)
+  @move_keeper(controls)
+  @tend_gate(phase)
+
+  supper: Vector? = if phase == :dusk { @hillside.gate() } else { none }
+  @flock.forage(@hillside, edit @crop, @flag, supper, @tick)
+}
+
+fn Day.move_keeper(edit self, controls: Controls) {
+  carried = @flag.at - @keeper.spot.vector()
+  for _ in 0..steps_per_tick { @keeper.step(@hillside, controls.walk) }
+  hands = @keeper.spot.vector()
+  if controls.aim is none { @flag.at = hands + carried }
+  @flag.swing(hands, controls.aim else @flag.at)
+  @flag.is_flapping = controls.is_flapping
+}
+
+fn Day.tend_gate(edit self, phase: Phase) {
+  gate = @hillside.gate()
+  @flock.move_in_yard(gate, phase == :daylight)
+  if @tick % gate_ticks != 0 { return }
+  if phase == :daylight {
+    @flock.let_one_out(gate)
+  } else if @flock.count_one_in(gate) {
+    @last_counted_at = @tick
+  }
+}

@@ -1,0 +1,68 @@
+fn Day.play(edit self, controls: Controls, seconds: Int) {
+  for _ in 0..seconds * ticks_per_second { @advance(controls) }
+}
+
+fn Day.flattened(self) -> Int { @crop.rice.sum(rice => 4 - rice.patch.standing) }
+
+const over_long_terrace = Vector { x: 600.0, y: 660.0 }
+
+// A day on which the flock has come out, and gathered at the far side of the pond.
+fn gathered() -> Day {
+  var day = Day(:steps)
+  day.play(Controls { aim: Vector { x: 450.0, y: 660.0 } }, 8)
+  day
+}
+
+test "left in the pond, the flock does no harm and no weeding, and goes home at sunset" {
+  var day = Day(:steps)
+  day.play(Controls {}, 89)
+  expect day.phase() == :daylight and day.seconds_left() == 1 and day.flock.out.size == 12
+  day.play(Controls {}, 1)
+  expect day.phase() == :dusk and day.seconds_left() == 30
+  day.play(Controls {}, 10)
+  expect day.phase() == :night and day.flock.home.size == 12
+  expect day.flattened() == 0 and day.crop.weeds.all(weed => weed.is_growing())
+}
+
+test "a flock under a still flag flattens the rice, and flapping the flag saves it" {
+  var day = gathered()
+  while not day.crop.rice.any(rice => rice.patch.warned_ticks() > 60) and day.tick < 3000 {
+    day.advance(Controls { aim: over_long_terrace })
+  }
+
+  var flapped = copy day
+  flapped.play(Controls { aim: over_long_terrace, is_flapping: true }, 3)
+  day.play(Controls { aim: over_long_terrace }, 3)
+  expect day.flattened() > 0 and flapped.flattened() == 0
+}
+
+test "a flock that's left idle in the rice huddles, and flattens it" {
+  var day = gathered()
+  day.play(Controls { aim: over_long_terrace }, 8)
+  day.play(Controls { walk: [:right, :up], aim: Vector { x: 1200.0, y: 0.0 } }, 10)
+  before = day.flattened()
+  day.play(Controls {}, 30)
+  expect day.flattened() > before
+}
+
+test "ducks that aren't led home are still out at dark, and then nothing more happens" {
+  var day = gathered()
+  day.play(Controls { aim: over_long_terrace }, 20)
+  day.call_home()
+  day.play(Controls { aim: over_long_terrace }, 10)
+  day.call_home()
+  expect day.seconds_left() == 20
+  day.play(Controls { aim: over_long_terrace }, 20)
+  expect day.phase() == :night and day.flock.out.size == 12
+
+  at_dark = copy day
+  day.play(Controls { walk: [:left] }, 1)
+  expect day == at_dark
+}
+
+test "with no aim, the keeper carries the flag along" {
+  var day = Day(:steps)
+  before = day.flag.at
+  day.play(Controls { walk: [:right] }, 1)
+  expect day.flag.at.is_within(0.01, before + Vector { x: 180.0 })
+}
