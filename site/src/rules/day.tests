@@ -26,7 +26,7 @@ test "left in the pond, the flock does no harm and no weeding, and goes home at 
 
 test "a flock under a still flag flattens the rice, and flapping the flag saves it" {
   var day = gathered()
-  while not day.crop.rice.any(rice => rice.patch.warned_ticks() > 60) and day.tick < 3000 {
+  while not day.crop.rice.any(rice => rice.patch.warned_ticks() > 110) and day.tick < 3000 {
     day.advance(Controls { aim: over_long_terrace })
   }
 

@@ -100,7 +100,9 @@ fn Duck.nibble(edit self, edit weeds: [Weed], tick: Int) -> Bool {
 // Goes along `way` for one tick, at full speed if its length is 1 or more. A duck that meets an
 // outer bank slides along it.
 pub fn Duck.swim(edit self, way: Vector, hillside: Hillside) {
-  effort = if @is_feeding { 0.3 } else if hillside.is_water(@at) { 1.0 } else { 0.7 }
+  // A duck dawdles over its food, unless it has had a fright.
+  is_dawdling = @is_feeding and way.length() < 2.5
+  effort = if is_dawdling { 0.3 } else if hillside.is_water(@at) { 1.0 } else { 0.7 }
   @turn_toward(way.limited_to(1.0) * @temper.speed * effort)
   for move in [@velocity, Vector { x: @velocity.x }, Vector { y: @velocity.y }] {
     if hillside.has_room_for_duck(@at + move) {

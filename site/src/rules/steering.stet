@@ -9,7 +9,8 @@ pub const neighbor_sight = 90.0
 pub const weed_sight = 46.0
 pub const supper_sight = 150.0
 
-pub const flap_range = 105.0
+// A flapping flag scatters the ducks that are this near to it.
+pub const flap_range = 90.0
 
 // Where another duck is, and how it's moving.
 pub data Neighbor { at: Vector, velocity: Vector }
@@ -50,17 +51,18 @@ pub fn choose_way(duck: Duck, senses: Senses) -> Vector {
     return (grain - duck.at).with_length(1.6) + elbow_room(duck, senses.neighbors) * 0.4
   }
 
+  if senses.flag is some(flag) and flag.is_flapping and duck.at.is_within(flap_range, flag.at) {
+    return (duck.at - flag.at).with_length(3.0) + elbow_room(duck, senses.neighbors) * 2.0
+  }
+
   flag_pull = senses.flag.map(flag => pull_of_flag(duck, flag)) else Vector {}
   flag_pull + pull_of_neighbors(duck, senses) + pull_of_food(duck, senses)
 }
 
 // Bold ducks make for where the flag is going, and shy ones for where it has been.
 fn pull_of_flag(duck: Duck, flag: Flag) -> Vector {
+  if flag.is_flapping { return Vector {} }
   distance = duck.at.distance_to(flag.at)
-  if flag.is_flapping {
-    return (duck.at - flag.at).with_length(3.0 * fade(distance, 40.0, flap_range))
-  }
-
   goal = flag.at + (flag.drift * duck.temper.lead).limited_to(75.0)
   ((goal - duck.at) / 70.0).limited_to(1.15) * fade(distance, flag_sight - 70.0, flag_sight)
 }

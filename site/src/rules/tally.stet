@@ -5,7 +5,7 @@ import ./hillside { Plot }
 import ./rice { plants_per_patch }
 
 pub const weeding_goal = 80
-pub const rice_goal = 97
+pub const rice_goal = 95
 
 pub data Share { part: Int, whole: Int }
 

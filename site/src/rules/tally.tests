@@ -35,7 +35,7 @@ fn stars_for(weeds_percent: Int, rice_percent: Int, ducks_out: Int) -> Int {
 
 test "the weeding earns the first star, and the others count only with it" {
   expect stars_for(79, 100, 0) == 0
-  expect stars_for(80, 96, 1) == 1
-  expect stars_for(80, 97, 1) == 2 and stars_for(80, 96, 0) == 2
-  expect stars_for(80, 97, 0) == 3
+  expect stars_for(80, 94, 1) == 1
+  expect stars_for(80, 95, 1) == 2 and stars_for(80, 94, 0) == 2
+  expect stars_for(80, 95, 0) == 3
 }
