@@ -36,6 +36,14 @@ pub fn Area.covers(self, point: Vector) -> Bool {
   @left <= point.x <= @right and @top <= point.y <= @bottom
 }
 
+pub fn Area.grown(self, by: F64) -> Area {
+  Area { left: @left - by, top: @top - by, right: @right + by, bottom: @bottom + by }
+}
+
+pub fn Plot.bounds(self) -> Area {
+  Area { left: F64(@left), top: F64(@top), right: F64(@right), bottom: F64(@bottom) }
+}
+
 pub fn Plot.water(self) -> Area {
   Area {
     left: F64(@left) + bank_margin,
