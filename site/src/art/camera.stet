@@ -51,7 +51,7 @@ pub fn bend(place: Vector) -> Vector {
 }
 
 // The bend is gentle, so a guess that's corrected a few times comes out right.
-fn unbend(point: Vector) -> Vector {
+pub fn unbend(point: Vector) -> Vector {
   var place = point
   for _ in 0..8 { place += point - bend(place) }
   place

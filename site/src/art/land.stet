@@ -4,14 +4,18 @@ import ../rules/hillside { Area, Hillside }
 import ../rules/vector { Vector }
 import ./brush { Pen, fill, stroke }
 import ./camera { bend }
+import ./greenery
 import ./terraces
+import ./yard
 
 const valley_colors: [Literal; 3] = ["#93bd88", "#abd2bb", "#a3c78c"]
 
 pub fn paint(pen: Pen, view: Area, hillside: Hillside) {
   paint_mountains(pen, view)
   paint_hill(pen, view, hillside)
+  greenery.paint(pen, view, hillside, point => point.y > ridge(hillside, point.x) + 2.0)
   terraces.paint(pen, hillside)
+  yard.paint(pen, hillside)
 }
 
 fn paint_mountains(pen: Pen, view: Area) {
