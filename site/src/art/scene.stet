@@ -5,7 +5,9 @@ import ../rules/hillside { Area, Hillside }
 import ./brush { Pen, frame }
 import ./camera { Camera }
 import ./land
+import ./plants
 import ./sky
+import ./water
 
 // Paints the scenery once, on a canvas of its own, so that each frame has only to copy it.
 pub fn backdrop_for(camera: Camera, hillside: Hillside) -> HTMLCanvasElement {
@@ -26,6 +28,8 @@ pub fn paint(pen: Pen, view: Area, backdrop: HTMLCanvasElement, day: Day) {
   frame(pen, view)
   sky.paint(pen, view, hour, seconds)
   pen.draw_image(backdrop, view.left, view.top, view.width(), view.height())
+  water.paint(pen, day.hillside, hour, seconds)
+  plants.paint(pen, day.crop, day.tick)
   sky.cast_light(pen, view, hour)
 }
 

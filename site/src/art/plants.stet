@@ -1,0 +1,110 @@
+// The rice, the weeds and the snails.
+import browser
+import math { tau }
+import ../rules/crop { Crop, Rice, SnailBed, Weed, weed_toughness }
+import ../rules/vector { Vector }
+import ./brush { Pen, at_place, direction, fill, jitter, line, oval, stroke, trace_oval }
+import ./camera { bend }
+
+// Where a patch's plants stand, from its middle, in the order that they fall.
+const plant_offsets = [(12.0, 12.0), (-12.0, -12.0), (-12.0, 12.0), (12.0, -12.0)]
+
+const splash_ticks = 28
+
+pub fn paint(pen: Pen, crop: Crop, tick: Int) {
+  for rice in crop.rice { paint_patch(pen, rice, F64(tick)) }
+  for weed in crop.weeds { paint_weed(pen, weed, tick) }
+  for bed in crop.beds {
+    at_place(pen, bed.spot.vector(), () => paint_bed(pen, bed, F64(tick)))
+  }
+}
+
+pub fn plant_places(rice: Rice) -> List<Vector> {
+  plant_offsets.map(((x, y)) => rice.at + Vector { x, y })
+}
+
+// The wind runs through the rice in waves, and a patch that's in danger trembles.
+fn paint_patch(pen: Pen, rice: Rice, time: F64) {
+  flattened = plant_offsets.size - rice.patch.standing
+  places = plant_places(rice)
+  for place in places[..flattened] { at_place(pen, place, () => paint_flat_plant(pen, place)) }
+
+  tremble = if rice.patch.is_warning() { 2.0 * (time * 0.7).sin() } else { 0.0 }
+  lean = 1.0 + 2.0 * (time / 34.0 - rice.at.x / 90.0).sin() + tremble
+  roots = places[flattened..].map(bend)
+  paint_blades(pen, "#3d8f38", roots, [(lean - 8.5, 11.0), (lean + 8.0, 12.0), (lean, 19.0)])
+  paint_blades(pen, "#b2e650", roots, [(lean - 4.0, 17.0), (lean + 4.0, 16.0)])
+}
+
+// Each blade is given by how far its tip is across and up from the root.
+fn paint_blades(pen: Pen, color: Str, roots: [Vector], blades: [(F64, F64)]) {
+  pen.begin_path()
+  for root in roots {
+    for (across, up) in blades {
+      pen.move_to(root.x - 1.6, root.y + 3.0)
+      pen.line_to(root.x + across * 0.3 - 1.2, root.y + 3.0 - up * 0.6)
+      pen.line_to(root.x + across, root.y + 3.0 - up)
+      pen.line_to(root.x + across * 0.3 + 1.2, root.y + 3.0 - up * 0.5)
+      pen.line_to(root.x + 1.6, root.y + 3.0)
+    }
+  }
+
+  fill(pen, color)
+}
+
+fn paint_flat_plant(pen: Pen, place: Vector) {
+  oval(pen, "#7d6542", 0.0, 1.0, 13.0, 8.0)
+  side = if jitter(place.x + place.y) < 0.5 { -1.0 } else { 1.0 }
+  for spread in [-4.0, 0.5, 4.5] {
+    line(pen, "#d8bd6a", 1.6, [
+      (-6.0 * side, 2.0),
+      (2.0 * side, spread * 0.7),
+      (11.0 * side, spread),
+    ])
+  }
+}
+
+// A weed is a water hyacinth. It shrinks as it's nibbled, and goes with a splash.
+fn paint_weed(pen: Pen, weed: Weed, tick: Int) {
+  if weed.eaten_at is some(eaten_at) {
+    age = F64(tick - eaten_at) / F64(splash_ticks)
+    if age < 1.0 { at_place(pen, weed.at, () => paint_splash(pen, age)) }
+    return
+  }
+
+  at_place(pen, weed.at, () => {
+    size = 0.5 + 0.5 * F64(weed.toughness) / F64(weed_toughness)
+    tilt = jitter(weed.at.x) - 0.5
+    pen.scale(size, size)
+    oval(pen, "#23584a", -3.5, 1.5, 6.0, 4.0, tilt: tilt)
+    oval(pen, "#2f6d55", 4.0, 2.0, 5.5, 3.6, tilt: -tilt)
+    oval(pen, "#8e4fc4", 0.0, -2.0, 4.4, 4.4)
+    oval(pen, "#e3c4fa", 0.0, -3.4, 1.8, 1.8)
+  })
+}
+
+fn paint_splash(pen: Pen, age: F64) {
+  pen.global_alpha = 1.0 - age
+  trace_oval(pen, 0.0, 0.0, 6.0 + 14.0 * age, 4.0 + 8.0 * age)
+  stroke(pen, "#ffffff", 1.6)
+  for petal in 0..5 {
+    out = direction(F64(petal) * tau / 5.0) * (18.0 * age)
+    oval(pen, "#c796ee", out.x, out.y * 0.6 - 50.0 * age * (1.0 - age), 2.2, 2.2)
+  }
+}
+
+fn paint_bed(pen: Pen, bed: SnailBed, time: F64) {
+  oval(pen, "rgb(92 70 44 / 0.4)", 0.0, 1.0, 21.0, 12.0)
+  for snail in 0..bed.snails {
+    out = direction(F64(snail) * tau / 4.0 + time / 400.0) * 12.0
+    paint_snail(pen, out.x, out.y * 0.5)
+  }
+}
+
+pub fn paint_snail(pen: Pen, x: F64, y: F64) {
+  line(pen, "#f1dcb4", 2.6, [(x - 5.0, y + 3.0), (x + 5.0, y + 3.0), (x + 6.5, y - 1.0)])
+  oval(pen, "#e07a3a", x, y - 1.0, 4.4, 4.4)
+  pen.begin_path()
+  pen.arc(x, y - 1.0, 2.0, 0.5, 5.2)
+  stroke(pen, "#7e3617", 1.2)
+}
