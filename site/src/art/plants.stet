@@ -32,8 +32,8 @@ fn paint_patch(pen: Pen, rice: Rice, time: F64) {
   tremble = if rice.patch.is_warning() { 2.0 * (time * 0.7).sin() } else { 0.0 }
   lean = 1.0 + 2.0 * (time / 34.0 - rice.at.x / 90.0).sin() + tremble
   roots = places[flattened..].map(bend)
-  paint_blades(pen, "#3d8f38", roots, [(lean - 8.5, 11.0), (lean + 8.0, 12.0), (lean, 19.0)])
-  paint_blades(pen, "#b2e650", roots, [(lean - 4.0, 17.0), (lean + 4.0, 16.0)])
+  paint_blades(pen, "#2f7d32", roots, [(lean - 10.0, 12.0), (lean + 9.5, 13.0), (lean, 22.0)])
+  paint_blades(pen, "#b2e650", roots, [(lean - 5.0, 19.0), (lean + 4.5, 18.0)])
 }
 
 // Each blade is given by how far its tip is across and up from the root.

@@ -1,9 +1,13 @@
 // The whole picture of a day, from back to front.
 import browser
 import ../rules/day { Day, dusk_ticks, ticks_per_second }
+import ../rules/duck { Duck }
 import ../rules/hillside { Area, Hillside }
-import ./brush { Pen, frame }
+import ../rules/steering
+import ./brush { Pen, at_place, frame }
 import ./camera { Camera }
+import ./ducks
+import ./herder
 import ./land
 import ./plants
 import ./sky
@@ -30,7 +34,33 @@ pub fn paint(pen: Pen, view: Area, backdrop: HTMLCanvasElement, day: Day) {
   pen.draw_image(backdrop, view.left, view.top, view.width(), view.height())
   water.paint(pen, day.hillside, hour, seconds)
   plants.paint(pen, day.crop, day.tick)
+  herder.paint_flag_ring(pen, day.flag, F64(day.tick))
+  paint_flock(pen, day)
+  herder.paint_keeper(pen, day.keeper, day.flag)
   sky.cast_light(pen, view, hour)
+  for duck in day.flock.out { paint_thought(pen, duck, day) }
+  herder.paint_pole(pen, day.keeper, day.flag, F64(day.tick))
+}
+
+// The ducks lower down the hill are nearer, and so are painted last.
+fn paint_flock(pen: Pen, day: Day) {
+  for duck in (day.flock.home + day.flock.out).sorted_by(duck => duck.at.y) {
+    is_afloat = day.hillside.is_water(duck.at)
+    at_place(pen, duck.at, () => ducks.paint(pen, duck, is_afloat, F64(day.tick)))
+  }
+}
+
+fn paint_thought(pen: Pen, duck: Duck, day: Day) {
+  seen_flag = steering.flag_seen_from(duck.at, day.flag)
+  if day.phase() != :daylight and duck.at.is_within(steering.supper_sight, day.hillside.gate()) {
+    return
+  }
+
+  if steering.temptation(duck, seen_flag) > 0.5 and not duck.is_feeding {
+    at_place(pen, duck.at, () => ducks.paint_thought_of_snails(pen))
+  } else if seen_flag is none {
+    at_place(pen, duck.at, () => ducks.paint_puzzlement(pen))
+  }
 }
 
 // After an early call home, the sun hurries to catch up.

@@ -43,8 +43,8 @@ fn paint_basin(pen: Pen, plot: Plot, is_pond: Bool) {
   paint_stones(pen, plot, bounds.top + 8.0)
 
   water = pen.create_linear_gradient(0, bounds.top, 0, bounds.bottom)
-  water.add_color_stop(0, if is_pond { "#34788a" } else { "#4f948f" })
-  water.add_color_stop(1, if is_pond { "#62b2c4" } else { "#9ccfc0" })
+  water.add_color_stop(0, if is_pond { "#34788a" } else { "#44878a" })
+  water.add_color_stop(1, if is_pond { "#62b2c4" } else { "#7cb9b4" })
   trace_water(pen, plot)
   pen.fill_style = water
   pen.fill()

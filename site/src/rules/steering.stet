@@ -38,11 +38,15 @@ pub fn senses_at(
 
   near_weeds = weeds.filter(weed => weed.is_growing() and eye.is_within(weed_sight, weed.at))
   Senses {
-    flag: if eye.is_within(flag_sight, flag.at) { flag } else { none },
+    flag: flag_seen_from(eye, flag),
     neighbors: others.filter(other => eye.is_within(neighbor_sight, other.at)),
     weed: near_weeds.min_by(weed => eye.distance_to(weed.at))?.at,
     supper: if supper is some(at) and eye.is_within(supper_sight, at) { at } else { none },
   }
+}
+
+pub fn flag_seen_from(eye: Vector, flag: Flag) -> Flag? {
+  if eye.is_within(flag_sight, flag.at) { flag } else { none }
 }
 
 // The way that the duck wants to go. A length of 1 or more means as fast as it can.
@@ -94,13 +98,19 @@ fn elbow_room(duck: Duck, neighbors: [Neighbor]) -> Vector {
   push
 }
 
-// A flag that's close by keeps a duck's mind off snails, unless they're closer still.
 fn pull_of_food(duck: Duck, senses: Senses) -> Vector {
   weed_pull = senses.weed.map(weed => (weed - duck.at).with_length(0.6)) else Vector {}
   snails = duck.craving()?.vector() else return weed_pull
-  hold = senses.flag.map(flag => fade(duck.at.distance_to(flag.at), 85.0, 150.0)) else 0.0
-  temptation = max(1.0 - hold, fade(duck.at.distance_to(snails), 50.0, 90.0))
-  ((snails - duck.at) / 12.0).limited_to(1.5) * temptation + weed_pull * (1.0 - temptation)
+  share = temptation(duck, senses.flag)
+  ((snails - duck.at) / 12.0).limited_to(1.5) * share + weed_pull * (1.0 - share)
+}
+
+// How much of a duck's mind is on snails, from 0 to 1. A flag that's close by keeps it off them,
+// unless they're closer still.
+pub fn temptation(duck: Duck, seen_flag: Flag?) -> F64 {
+  snails = duck.craving()?.vector() else return 0.0
+  hold = seen_flag.map(flag => fade(duck.at.distance_to(flag.at), 85.0, 150.0)) else 0.0
+  max(1.0 - hold, fade(duck.at.distance_to(snails), 50.0, 90.0))
 }
 
 // This is 1 as far as `near`, and falls to 0 at `far`.
