@@ -1,8 +1,15 @@
 // A game in which the player leads a flock of ducks through rice terraces.
+import ./game
+import ./input
+import ./menu { Menu }
 import ./stage { Stage }
 
 view Page() {
-  <main>
+  <main
+    on.keydown={if game.screen == :playing { input.press_key(event) }}
+    on.keyup={input.release_key(event)}
+  >
     <Stage/>
+    if game.screen == :menu { <Menu/> }
   </main>
 }

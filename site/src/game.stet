@@ -1,15 +1,49 @@
-// The state of the game that's being played.
+// The state of the game, and the loop that runs it.
+import ./input
 import ./rules/day { Day }
+import ./rules/hills { Hill }
 import ./rules/old_hand
 import ./rules/ticker { Ticker }
 
-pub var today = Day(:heron)
+pub type Screen = menu | playing | paused | report
+
+pub var screen = Screen.menu
+
+// Behind the menu, this is a day that the old hand is working.
+pub var today = Day(:steps)
+
+pub fn show_menu(hill: Hill) { begin(hill, :menu) }
+
+pub fn start(hill: Hill) { begin(hill, :playing) }
+
+fn begin(hill: Hill, next: Screen) {
+  input.let_go()
+  @today = Day(hill)
+  @screen = next
+}
 
 task run_the_day {
+  run while @screen is :menu | :playing
+
   var clock = Ticker(), last_frame = await Window.next_frame()
   loop {
     now = await Window.next_frame()
-    for _ in 0..clock.ticks_in(now - last_frame) { @today.advance(old_hand.controls_for(@today)) }
+    for _ in 0..clock.ticks_in(now - last_frame) { advance() }
     last_frame = now
+    if @today.phase() == :night { end_day() }
   }
+}
+
+fn advance() {
+  controls = if @screen == :menu {
+    old_hand.controls_for(@today)
+  } else {
+    input.controls_for(@today)
+  }
+
+  @today.advance(controls)
+}
+
+fn end_day() {
+  if @screen == :menu { @today = Day(@today.hill) } else { @screen = :report }
 }

@@ -3,6 +3,8 @@ import browser
 import ./art/camera { Camera }
 import ./art/scene
 import ./game
+import ./input
+import ./rules/vector { Vector }
 
 var lens = window_camera()
 
@@ -16,6 +18,16 @@ task follow_window {
     await Window.wait_for(["resize"])
     @lens = window_camera()
   }
+}
+
+fn place_of(event: PointerEvent) -> Vector {
+  (across, down) = (event.x / event.width, event.y / event.height)
+  camera.unbend(@lens.view().at(across, down))
+}
+
+live whereabouts = match game.today.hillside.plot_at(game.today.flag.at) {
+  some(plot) => "The flag is over {plot.name}."
+  none => "The flag is over dry land."
 }
 
 pub view Stage() {
@@ -39,6 +51,11 @@ pub view Stage() {
     width={@lens.pixel_width()}
     height={@lens.pixel_height()}
     role="img"
-    aria-label="The rice terraces"
+    aria-label="The rice terraces. {@whereabouts}"
+    on.pointerdown={input.press_pointer(event, place_of(event))}
+    on.pointermove={input.move_pointer(event, place_of(event))}
+    on.pointerup={input.release_pointer(event)}
+    on.pointercancel={input.release_pointer(event)}
+    on.contextmenu.prevent={}
   ></canvas>
 }

@@ -33,11 +33,6 @@ pub fn Camera.view(self) -> Area {
   }
 }
 
-// The place on the hillside that's under this point of the window.
-pub fn Camera.place_at(self, point: Vector) -> Vector {
-  unbend(@view().at(0.0, 0.0) + point / @zoom())
-}
-
 // Where a place on the hillside is in the picture. This turns the rules' rectangles into terraces
 // that follow the curve of the hill.
 pub fn bend(place: Vector) -> Vector {

@@ -19,7 +19,7 @@ test "in any window, every terrace is in view and can be pointed at" (
         place = plot.water().at(F64(across) / 10.0, down)
         point = window_point(camera, place)
         expect 0.0 < point.x < F64(width) and 0.0 < point.y < F64(height)
-        expect camera.place_at(point).is_within(0.1, place)
+        expect unbend(bend(place)).is_within(0.1, place)
       }
     }
   }

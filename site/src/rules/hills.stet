@@ -21,7 +21,7 @@ pub fn Hill.hillside(self) -> Hillside {
         plot("Banana Terrace", 340, 720, 440),
         plot("Frog Terrace", 720, 1100, 440),
         plot("Long Terrace", 500, 1020, 580),
-        plot("Pond", 260, 500, 580),
+        plot("the pond", 260, 500, 580),
       ],
     }
     :heron => Hillside {
@@ -32,7 +32,7 @@ pub fn Hill.hillside(self) -> Hillside {
         plot("Willow Terrace", 280, 640, 480),
         plot("Dragonfly Terrace", 640, 1080, 480),
         plot("Mill Terrace", 460, 920, 620),
-        plot("Pond", 220, 460, 620),
+        plot("the pond", 220, 460, 620),
       ],
     }
     :clouds => Hillside {
@@ -46,7 +46,7 @@ pub fn Hill.hillside(self) -> Hillside {
         plot("Buffalo Terrace", 620, 1060, 480),
         plot("Lantern Terrace", 460, 820, 620),
         plot("Far Terrace", 820, 1180, 620),
-        plot("Pond", 220, 460, 620),
+        plot("the pond", 220, 460, 620),
       ],
     }
   }

@@ -64,6 +64,10 @@ pub fn Hillside.gate(self) -> Vector { @pond().water().at(0.0, 0.5) }
 
 pub fn Hillside.is_bank(self, spot: Spot) -> Bool { @plots.any(plot => plot.has_bank_at(spot)) }
 
+pub fn Hillside.plot_at(self, point: Vector) -> read Plot? {
+  @plots.first_where(plot => plot.covers(point))
+}
+
 pub fn Hillside.is_water(self, point: Vector) -> Bool {
   @plots.any(plot => plot.water().covers(point))
 }

@@ -1,0 +1,52 @@
+// Helpers for the page tests.
+import test_tabs { BrowserTab, TestColor, css, open_blank_tab, wait }
+import ./art/camera { bend }
+import ./rules/vector { Vector }
+
+pub const canvas = css("#stage")
+
+// In a window of this size, one unit of the picture is one pixel.
+pub fn open_menu(has_touch: Bool = false) -> BrowserTab {
+  tab = open_blank_tab()
+  if has_touch { tab.add_touch_screen() }
+  tab.resize(1280, 800)
+  tab.set_frame_rate(4)
+  tab.visit("/")
+  tab
+}
+
+// Starts on Grandmother's Steps, where the keeper stands at (500, 580).
+pub fn open_game(has_touch: Bool = false) -> BrowserTab {
+  tab = open_menu(has_touch: has_touch)
+  tab.click("Open the gate")
+  tab
+}
+
+pub fn point_at(tab: BrowserTab, x: F64, y: F64) {
+  point = bend(Vector { x, y })
+  tab.point_at(canvas, point.x, point.y)
+}
+
+pub fn hold(tab: BrowserTab, key: Str, time: Duration) {
+  tab.key_down(key)
+  wait(time)
+  tab.key_up(key)
+}
+
+pub fn flag_is_over(tab: BrowserTab, place: Str) -> Bool {
+  tab.name_of(canvas) == "The rice terraces. The flag is over {place}."
+}
+
+// The color that's painted `above` a place on the hillside.
+pub fn color_over(tab: BrowserTab, x: F64, y: F64, above: F64 = 0.0) -> TestColor {
+  point = bend(Vector { x, y })
+  tab.color_at(canvas, point.x, point.y - above)
+}
+
+// The keeper's shirt is the only deep blue in the picture.
+pub fn keeper_is_at(tab: BrowserTab, x: F64, y: F64) -> Bool {
+  [-4.0, 4.0].any(side => {
+    shirt = color_over(tab, x + side, y, above: 26.0)
+    shirt.b > shirt.g + 45 and shirt.r < 90
+  })
+}
