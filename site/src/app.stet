@@ -1,5 +1,6 @@
 // A game in which the player leads a flock of ducks through rice terraces.
 import ./game
+import ./hud { Hud }
 import ./input
 import ./menu { Menu }
 import ./stage { Stage }
@@ -10,6 +11,6 @@ view Page() {
     on.keyup={input.release_key(event)}
   >
     <Stage/>
-    if game.screen == :menu { <Menu/> }
+    if game.screen == :menu { <Menu/> } else { <Hud/> }
   </main>
 }

@@ -22,6 +22,8 @@ fn begin(hill: Hill, next: Screen) {
   @screen = next
 }
 
+pub fn call_home() { @today.call_home() }
+
 task run_the_day {
   run while @screen is :menu | :playing
 

@@ -50,3 +50,15 @@ pub fn keeper_is_at(tab: BrowserTab, x: F64, y: F64) -> Bool {
     shirt.b > shirt.g + 45 and shirt.r < 90
   })
 }
+
+// What the bar shows for "clock", "weeds", "rice" or "ducks".
+pub fn reading(tab: BrowserTab, id: Str) -> Text { tab.texts(css("#{id} dd")).join("|") }
+
+pub fn advice_shown(tab: BrowserTab) -> Text { tab.texts(css(".hud p")).join("|") }
+
+// Gathers the flock in the pond, and then holds the flag still over Long Terrace.
+pub fn lead_into_the_rice(tab: BrowserTab) {
+  point_at(tab, 450.0, 660.0)
+  wait(8s)
+  point_at(tab, 600.0, 660.0)
+}

@@ -41,7 +41,7 @@ pub view Stage() {
     pen = canvas.get_context("2d") else return
     backdrop = scene.backdrop_for(@lens, game.today.hillside)
     loop {
-      scene.paint(pen, @lens.view(), backdrop, game.today)
+      scene.paint(pen, @lens.view(), backdrop, game.today, input.aim)
       _ = await Window.next_frame()
     }
   }

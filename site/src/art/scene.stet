@@ -4,12 +4,14 @@ import ../rules/day { Day, dusk_ticks, ticks_per_second }
 import ../rules/duck { Duck }
 import ../rules/hillside { Area, Hillside }
 import ../rules/steering
+import ../rules/vector { Vector }
 import ./brush { Pen, at_place, frame }
 import ./camera { Camera }
 import ./ducks
 import ./herder
 import ./land
 import ./plants
+import ./signs
 import ./sky
 import ./water
 
@@ -26,7 +28,7 @@ pub fn backdrop_for(camera: Camera, hillside: Hillside) -> HTMLCanvasElement {
   canvas
 }
 
-pub fn paint(pen: Pen, view: Area, backdrop: HTMLCanvasElement, day: Day) {
+pub fn paint(pen: Pen, view: Area, backdrop: HTMLCanvasElement, day: Day, aim: Vector?) {
   seconds = F64(day.tick) / F64(ticks_per_second)
   hour = hour_of(day)
   frame(pen, view)
@@ -38,8 +40,14 @@ pub fn paint(pen: Pen, view: Area, backdrop: HTMLCanvasElement, day: Day) {
   paint_flock(pen, day)
   herder.paint_keeper(pen, day.keeper, day.flag)
   sky.cast_light(pen, view, hour)
+  sky.paint_fireflies(pen, view, hour, seconds)
   for duck in day.flock.out { paint_thought(pen, duck, day) }
+  if day.phase() != :daylight { signs.paint_homecoming(pen, day) }
+  if aim is some(place) { signs.paint_shortfall(pen, day, place) }
   herder.paint_pole(pen, day.keeper, day.flag, F64(day.tick))
+
+  // The warnings come last, so that nothing can hide one.
+  for rice in day.crop.rice { signs.paint_warning(pen, rice) }
 }
 
 // The ducks lower down the hill are nearer, and so are painted last.

@@ -17,9 +17,9 @@ table Light | hour: F64 | zenith: Color      | horizon: Color     | tint: Color 
   dawn      | 0.0       | rgb(132, 190, 226) | rgb(255, 238, 204) | rgb(255, 250, 238)
   noon      | 0.4       | rgb(104, 178, 230) | rgb(220, 241, 240) | rgb(255, 255, 255)
   afternoon | 0.8       | rgb(124, 174, 222) | rgb(255, 232, 186) | rgb(255, 244, 220)
-  sunset    | 1.0       | rgb(150, 140, 214) | rgb(255, 190, 120) | rgb(255, 206, 170)
-  twilight  | 1.5       | rgb(104, 92, 180)  | rgb(255, 150, 130) | rgb(206, 164, 184)
-  dark      | 2.0       | rgb(56, 58, 124)   | rgb(190, 124, 150) | rgb(124, 128, 184)
+  sunset    | 1.0       | rgb(150, 140, 214) | rgb(255, 190, 120) | rgb(255, 222, 188)
+  twilight  | 1.5       | rgb(104, 92, 180)  | rgb(255, 172, 140) | rgb(216, 188, 200)
+  dark      | 2.0       | rgb(56, 58, 124)   | rgb(206, 150, 176) | rgb(136, 142, 196)
 }
 
 fn blend(hour: F64, color_of: fn(Light) -> Color) -> Color {
@@ -74,4 +74,17 @@ pub fn cast_light(pen: Pen, view: Area, hour: F64) {
   pen.fill_style = blend(hour, light => light.tint).css()
   fill_area(pen, view)
   pen.global_composite_operation = :source_over
+}
+
+pub fn paint_fireflies(pen: Pen, view: Area, hour: F64, seconds: F64) {
+  if hour < 1.0 { return }
+  for firefly in 1..=40 {
+    seed = F64(firefly)
+    home = Area { ..view, top: 260.0 }.at(jitter(seed), jitter(seed + 0.5))
+    (x, y) =
+      (home.x + 24.0 * (seconds * 0.4 + seed).sin(), home.y + 14.0 * (seconds * 0.6 - seed).sin())
+    glow = min((hour - 1.0) * 3.0, 1.0) * max((seconds * 1.3 + seed * 2.0).sin(), 0.0)
+    oval(pen, "rgb(240 255 150 / {glow * 0.2})", x, y, 7.0, 7.0)
+    oval(pen, "rgb(250 255 190 / {glow})", x, y, 1.8, 1.8)
+  }
 }

@@ -8,7 +8,7 @@ import ./terraces
 
 pub fn paint(pen: Pen, hillside: Hillside, hour: F64, seconds: F64) {
   // The water mirrors more of the sky as the sun gets low.
-  reflection = sky.horizon_color(hour).css(alpha: ((hour - 0.7) * 0.9).clamp(0.0, 0.3))
+  reflection = sky.horizon_color(hour).css(alpha: ((hour - 0.86) * 4.0).clamp(0.0, 0.62))
   for plot in hillside.plots {
     terraces.trace_water(pen, plot)
     fill(pen, reflection)

@@ -1,0 +1,103 @@
+.hud {
+  position: fixed;
+  inset: 8px 8px auto;
+  display: grid;
+  justify-items: center;
+  gap: 6px;
+  pointer-events: none;
+  user-select: none;
+}
+
+.bar {
+  display: flex;
+  flex-wrap: wrap;
+  align-items: center;
+  justify-content: center;
+  gap: 4px 20px;
+  padding: 6px 10px 6px 18px;
+  box-shadow: 0 2px 10px rgb(20 40 24 / 0.2);
+}
+
+dl {
+  display: flex;
+  flex-wrap: wrap;
+  gap: 4px 24px;
+  margin: 0;
+}
+
+dt {
+  color: var(--faint-ink);
+  font-size: 0.75rem;
+  line-height: 1.2;
+}
+
+dd {
+  display: flex;
+  align-items: center;
+  justify-content: space-between;
+  margin: 0;
+  font-size: 1.1rem;
+  font-weight: 700;
+  font-variant-numeric: tabular-nums;
+  line-height: 1.2;
+}
+
+#weeds, #rice, #ducks {
+  width: 8.4rem;
+}
+
+#ducks {
+  white-space: nowrap;
+}
+
+#clock {
+  width: 3.6rem;
+}
+
+.gauge {
+  position: relative;
+  width: 60%;
+  height: 8px;
+  border-radius: 4px;
+  background: var(--rule);
+}
+
+.level {
+  position: absolute;
+  inset: 0 auto 0 0;
+  border-radius: 4px;
+  background: #8e4fc4;
+}
+
+#rice .level {
+  background: #d8382c;
+}
+
+#rice .met .level, .met .level {
+  background: #4a9a3c;
+}
+
+.notch {
+  position: absolute;
+  top: -3px;
+  width: 2px;
+  height: 14px;
+  background: var(--ink);
+}
+
+.buttons {
+  display: flex;
+  pointer-events: auto;
+}
+
+p {
+  padding: 2px 14px;
+  border-radius: 14px;
+  background: rgb(34 48 44 / 0.78);
+  color: #fffdf4;
+  text-align: center;
+}
+
+p.urgent {
+  background: #b82a1a;
+}

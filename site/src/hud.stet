@@ -1,0 +1,66 @@
+// The bar along the top of the window. It stays over the sky, where it can't hide a warning.
+import icons { Icon }
+import ./game
+import ./rules/advice { Advice, advice_for }
+import ./rules/tally { rice_goal, score_of, weeding_goal }
+
+pub view Hud() {
+  live score = score_of(game.today)
+  live advice = advice_for(game.today)
+  live is_daylight = game.today.phase() == :daylight
+
+  <header class="hud">
+    <div class="bar paper">
+      <dl>
+        <div id="clock">
+          <dt>
+            if @is_daylight { "Sunset in" } else { "Dark in" }
+          </dt>
+          <dd>{minutes_and_seconds(game.today.seconds_left())}</dd>
+        </div>
+        <Gauge id="weeds" label="Weeds eaten" percent={@score.weeds_percent} goal={weeding_goal}/>
+        <Gauge id="rice" label="Rice standing" percent={@score.rice_percent} goal={rice_goal}/>
+        <div id="ducks">
+          <dt>"Ducks"</dt>
+          <dd>"{game.today.flock.out.size} out, {game.today.flock.home.size} home"</dd>
+        </div>
+      </dl>
+      <div class="buttons">
+        <button class="ghost small" disabled={not @is_daylight} on.click={game.call_home()}>
+          <Icon name={icons.sunset}/>
+          "Call home"
+        </button>
+      </div>
+    </div>
+    <p role="status" class.urgent={@advice is :crowding(_)}>{words_for(@advice)}</p>
+  </header>
+}
+
+// The notch in the bar marks the goal.
+view Gauge(id: Literal, label: Str, percent: Int, goal: Int) {
+  <div id={id}>
+    <dt>{label}</dt>
+    <dd>
+      "{percent}%"
+      <span class="gauge" class.met={percent >= goal}>
+        <span class="level" style.width="{percent}%"></span>
+        <span class="notch" style.left="{goal}%"></span>
+      </span>
+    </dd>
+  </div>
+}
+
+fn minutes_and_seconds(seconds: Int) -> Text { "{seconds / 60}:{(seconds % 60).zero_pad(2)}" }
+
+fn words_for(advice: Advice) -> Text {
+  match advice {
+    :crowding(terrace) => "Crowding in {terrace}! Move them on, or flap the flag."
+    :all_home => "That’s everyone."
+    :lead_home(still_out) =>
+      "Sunset. Lead {still_out.with_noun("duck", "ducks")} back to the lantern."
+    :fetch_strays(strays) => "{strays.with_noun("duck", "ducks")} can’t see the flag."
+    :learn_controls => "Walk the banks, and lead the flock out of the pond with the flag."
+    :well_weeded => "That’s enough for a star. Weed on, or call them home."
+    :keep_moving => "Lead them over the purple weeds, and keep them moving."
+  }
+}

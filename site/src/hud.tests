@@ -1,0 +1,67 @@
+import test_tabs { BrowserTab, becomes_true, css, wait }
+import ./playing { advice_shown, color_over, lead_into_the_rice, open_game, reading }
+import ./rules/day { Day }
+
+with test_tabs
+
+test "the bar starts full of rice, counts down, and follows the ducks out" {
+  tab = open_game()
+  expect tab.texts(css(".hud dd")) == ["1:30", "0%", "100%", "0 out, 12 home"]
+  wait(25500ms)
+  expect tab.texts(css(".hud dd")) == ["1:05", "0%", "100%", "12 out, 0 home"]
+}
+
+test "the ducks at home and out total twelve in every frame, going out and coming back" {
+  tab = open_game()
+  totals = List.filled_by(13, home => "{12 - home} out, {home} home")
+  always(
+    () => totals.has(reading(tab, "ducks")),
+    () => {
+      wait(8s)
+      tab.click("Call home")
+      expect tab.is_visible("Dark in") and tab.is_disabled("Call home")
+      expect advice_shown(tab) == "Sunset. Lead 12 ducks back to the lantern."
+      expect becomes_true(10s, () => reading(tab, "ducks") == "0 out, 12 home")
+    },
+  )
+}
+
+// Whether the badge at the top of a warning ring is painted on any patch near the flag.
+fn shows_a_ring(tab: BrowserTab) -> Bool {
+  near = Day(:steps).crop.rice.filter(rice => rice.at.x < 700.0 and rice.at.y > 580.0)
+  near.any(rice => {
+    badge = color_over(tab, rice.at.x, rice.at.y, above: 40.0)
+    badge.r == 255 and (badge.g, badge.b) is (196, 0) | (48, 32)
+  })
+}
+
+test "a ring is on the screen for the two seconds before any rice falls" {
+  tab = open_game()
+  lead_into_the_rice(tab)
+  expect not shows_a_ring(tab)
+
+  var frames_warned = 0
+  for _ in 0..100 {
+    if reading(tab, "rice") != "100%" { break }
+    frames_warned = if shows_a_ring(tab) { frames_warned + 1 } else { 0 }
+    wait(250ms)
+  }
+
+  expect reading(tab, "rice") == "99%" and frames_warned >= 8
+  expect advice_shown(tab) == "Crowding in Long Terrace! Move them on, or flap the flag."
+}
+
+test "holding the button or Space flaps the flag, which breaks up a crowd in time" {
+  tab = open_game()
+  lead_into_the_rice(tab)
+  wait(7s)
+  expect becomes_true(10s, () => advice_shown(tab).starts_with("Crowding"))
+  uses_button = each(true, false)
+  if uses_button { tab.pointer_down() } else { tab.key_down("space") }
+  rice_before = reading(tab, "rice")
+  wait(3s)
+  expect reading(tab, "rice") == rice_before and not advice_shown(tab).starts_with("Crowding")
+
+  if uses_button { tab.pointer_up() } else { tab.key_up("space") }
+  expect becomes_true(20s, () => reading(tab, "rice") != rice_before)
+}

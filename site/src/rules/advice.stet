@@ -1,0 +1,35 @@
+// The one thing that the keeper most needs to know just now.
+import ./day { Day, ticks_per_second }
+import ./rice { warning_ticks }
+import ./steering { flag_seen_from }
+import ./tally { score_of }
+
+const first_lesson_ticks = 10 * ticks_per_second
+
+pub type Advice =
+  | crowding(terrace: Text)
+  | all_home
+  | lead_home(still_out: Int)
+  | fetch_strays(strays: Int)
+  | learn_controls
+  | well_weeded
+  | keep_moving
+
+pub fn advice_for(day: Day) -> Advice {
+  if crowded_terrace(day) is some(name) { return :crowding(name) }
+  if day.phase() != :daylight {
+    return if day.flock.out.is_empty() { :all_home } else { :lead_home(day.flock.out.size) }
+  }
+
+  strays = day.flock.out.count(duck => flag_seen_from(duck.at, day.flag) is none)
+  if strays > 0 { return :fetch_strays(strays) }
+  if day.tick < first_lesson_ticks { return :learn_controls }
+  if score_of(day).is_weeded() { :well_weeded } else { :keep_moving }
+}
+
+// Rings come and go as a flock passes, so only one that's a third full is put into words.
+fn crowded_terrace(day: Day) -> Text? {
+  worst = try day.crop.rice.max_by(rice => rice.patch.warned_ticks())
+  if worst.patch.warned_ticks() < warning_ticks / 3 { return none }
+  day.hillside.plot_at(worst.at)?.name
+}
