@@ -42,3 +42,7 @@ main:focus {
 small {
   color: var(--faint-ink);
 }
+
+h1, h2, p {
+  margin: 0;
+}

@@ -3,6 +3,7 @@ import ./game
 import ./hud { Hud }
 import ./input
 import ./menu { Menu }
+import ./report { Report }
 import ./stage { Stage }
 
 view Page() {
@@ -11,6 +12,10 @@ view Page() {
     on.keyup={input.release_key(event)}
   >
     <Stage/>
-    if game.screen == :menu { <Menu/> } else { <Hud/> }
+    match game.screen {
+      :menu => <Menu/>
+      :playing | :paused => <Hud/>
+      :report => <Report day={game.today}/>
+    }
   </main>
 }

@@ -42,7 +42,10 @@ pub view Stage() {
     backdrop = scene.backdrop_for(@lens, game.today.hillside)
     loop {
       scene.paint(pen, @lens.view(), backdrop, game.today, input.aim)
-      _ = await Window.next_frame()
+
+      // A day that's paused or over needs no more painting.
+      painted_tick = game.today.tick
+      await until game.today.tick != painted_tick
     }
   }
 

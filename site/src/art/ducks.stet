@@ -51,6 +51,8 @@ fn paint_bird(pen: Pen, plumage: Plumage, head: (F64, F64)) {
   oval(pen, plumage.body, 0.0, -3.0, 11.0, 7.0)
   stroke(pen, outline, 0.8)
   oval(pen, plumage.wing, -2.0, -4.0, 6.8, 3.6, tilt: 0.2)
+  oval(pen, outline, x, y, 5.1, 4.8)
+  line(pen, outline, 5.8, [(7.0, -8.0), (x, y)])
   line(pen, plumage.head, 5.0, [(6.5, -6.0), (x, y)])
   oval(pen, orange, x + 5.6, y + 1.0, 3.8, 1.7, tilt: 0.15)
   oval(pen, plumage.head, x, y, 4.6, 4.3)

@@ -14,7 +14,7 @@ pub fn paint(pen: Pen, view: Area, hillside: Hillside) {
   paint_mountains(pen, view)
   paint_hill(pen, view, hillside)
   greenery.paint(pen, view, hillside, point => point.y > ridge(hillside, point.x) + 2.0)
-  terraces.paint(pen, hillside)
+  terraces.paint(pen, hillside.plots, hillside.pond())
   yard.paint(pen, hillside)
 }
 

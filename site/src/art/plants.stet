@@ -19,6 +19,11 @@ pub fn paint(pen: Pen, crop: Crop, tick: Int) {
   }
 }
 
+// Paints the crop at rest, with no splash from a weed that has only just been eaten.
+pub fn paint_still(pen: Pen, crop: Crop) {
+  paint(pen, Crop { ..crop, weeds: crop.weeds.filter(weed => weed.is_growing()) }, 0)
+}
+
 pub fn plant_places(rice: Rice) -> List<Vector> {
   plant_offsets.map(((x, y)) => rice.at + Vector { x, y })
 }

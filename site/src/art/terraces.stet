@@ -1,20 +1,20 @@
 // The terraces themselves: their stone walls, their water and the banks between them.
 import browser
-import ../rules/hillside { Area, Hillside, Plot, wall_height }
+import ../rules/hillside { Area, Plot, wall_height }
 import ../rules/vector { Vector }
 import ./brush { Pen, at_place, fill, jitter, line, oval, stroke, trace_area }
 
 const stone_colors: [Literal; 4] = ["#a08f74", "#8b7c66", "#b09e80", "#7d7160"]
 
-pub fn paint(pen: Pen, hillside: Hillside) {
-  for plot in hillside.plots { paint_footing(pen, plot) }
-  for plot in hillside.plots { paint_basin(pen, plot, plot == hillside.pond()) }
-  for plot in hillside.plots {
+pub fn paint(pen: Pen, plots: [Plot], pond: Plot?) {
+  for plot in plots { paint_footing(pen, plot) }
+  for plot in plots { paint_basin(pen, plot, plot == pond) }
+  for plot in plots {
     trace_area(pen, plot.bounds(), 2.0)
     stroke(pen, "#86b04a", 16.0)
   }
 
-  for plot in hillside.plots {
+  for plot in plots {
     paint_grass(pen, plot)
     trace_area(pen, plot.bounds(), 2.0)
     stroke(pen, "#dcc58d", 6.0)

@@ -2,20 +2,30 @@
 import browser
 import ../rules/hillside { Hillside, Plot }
 import ../rules/vector { Vector }
-import ./brush { Pen, at_place, fill, jitter, line, oval }
+import ./brush { Pen, at_place, jitter, line, oval }
 import ./sky
 import ./terraces
 
 pub fn paint(pen: Pen, hillside: Hillside, hour: F64, seconds: F64) {
-  // The water mirrors more of the sky as the sun gets low.
-  reflection = sky.horizon_color(hour).css(alpha: ((hour - 0.86) * 4.0).clamp(0.0, 0.62))
   for plot in hillside.plots {
-    terraces.trace_water(pen, plot)
-    fill(pen, reflection)
+    paint_reflection(pen, plot, hour)
     paint_glints(pen, plot, seconds)
     spout = Vector { x: plot.water().at(0.72, 0.0).x, y: F64(plot.top) }
     at_place(pen, spout, () => paint_spout(pen, seconds))
   }
+}
+
+// When the sun is low, the water mirrors the sky.
+fn paint_reflection(pen: Pen, plot: Plot, hour: F64) {
+  strength = min((hour - 0.88) * 6.0, 0.85)
+  if strength <= 0.0 { return }
+  mirror = pen.create_linear_gradient(0, plot.top - 30, 0, plot.bottom)
+  mirror.add_color_stop(0, sky.horizon_color(hour).css(alpha: strength))
+  mirror.add_color_stop(0.35, sky.horizon_color(hour).css(alpha: strength))
+  mirror.add_color_stop(1, "rgb(132 140 226 / {strength})")
+  terraces.trace_water(pen, plot)
+  pen.fill_style = mirror
+  pen.fill()
 }
 
 fn paint_glints(pen: Pen, plot: Plot, seconds: F64) {

@@ -11,6 +11,12 @@ pub table Temper | speed: F64 | lead: F64 | space: F64 | clinginess: F64 {
   shy            | 1.4        | -15.0     | 21.0       | 0.55
 }
 
+const names: List<Text> = [
+  "Captain", "Mochi", "Ginger", "Pearl", "Rascal", "Barley", "Pepper", "Tofu",
+  "Peanut", "Lotus", "Bandit", "Miso", "Thunder", "Cloud", "Biscuit", "Jasmine",
+  "Admiral", "Sesame", "Chili", "Dumpling", "Mango", "Whisper", "Scout", "Toffee",
+]
+
 pub const snail_sight = 60.0
 const bill_reach = 13.0
 const bed_radius = 22.0
@@ -34,6 +40,8 @@ pub type Duck {
 }
 
 pub fn Duck.new(number: Size, temper: Temper, at: Vector) -> Duck { Duck { number, temper, at } }
+
+pub fn Duck.name(self) -> Str { names[@number % names.size] }
 
 pub fn Duck.sees_snails_in(self, bed: SnailBed) -> Bool {
   bed.snails > 0 and @at.is_within(snail_sight, bed.spot.vector())

@@ -34,13 +34,10 @@ pub fn Flock.new(size: Size, gate: Vector) -> Flock {
   Flock { size, home }
 }
 
-// Where the duck that came home in this place stands in the yard. The first stands furthest in.
+// Where the duck that came home in this place stands in the yard, which fills in rows of six.
 fn perch(gate: Vector, place: Size) -> Vector {
-  (column, row) = (F64(place / 4), F64(place % 4))
-  gate + Vector {
-    x: -172.0 + column * 23.0 + row * 3.0,
-    y: -26.0 + row * 20.0 + F64(place / 4 % 2) * 5.0,
-  }
+  stagger = F64(place / 6 % 2) * 11.0
+  gate + Vector { x: -176.0 + F64(place % 6) * 25.0 + stagger, y: -20.0 + F64(place / 6) * 20.0 }
 }
 
 // Lets the next duck out, if it has got to the gate.

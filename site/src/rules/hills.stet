@@ -7,6 +7,8 @@ pub table Hill | title: Str            | ducks: Size | daylight_seconds: Int {
   clouds       | "The Cloud Stairs"    | 24          | 150
 }
 
+pub fn Hill.next(self) -> Hill? { Hill.all.get(Int(self) + 1) }
+
 const terrace_depth = 140
 
 fn plot(name: Str, left: Int, right: Int, top: Int) -> Plot {

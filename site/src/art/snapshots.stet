@@ -1,0 +1,46 @@
+// Still pictures, for the evening's report and the menu.
+import browser
+import ../rules/crop { Crop }
+import ../rules/duck { Temper }
+import ../rules/hillside { Area, Plot, wall_height }
+import ../rules/tally { crop_in }
+import ./brush { fill_area, frame }
+import ./camera { bend }
+import ./ducks
+import ./plants
+import ./terraces
+
+pub const terrace_width = 840
+pub const terrace_height = 360
+
+// The part of the picture that just holds a terrace, in the shape of a snapshot.
+pub fn view_of(terrace: Plot) -> Area {
+  bounds = terrace.bounds().grown(18.0)
+  edge = Area { ..bounds, bottom: bounds.bottom + wall_height }
+  points = List.filled_by(22, step => bend(edge.at(F64(step / 2) / 10.0, F64(step % 2))))
+  (left, right) = span(points.map(point => point.x))
+  (top, bottom) = span(points.map(point => point.y))
+  shape = F64(terrace_width) / F64(terrace_height)
+  half = max(right - left, (bottom - top) * shape) / 2.0
+  (x, y) = ((left + right) / 2.0, (top + bottom) / 2.0)
+  Area { left: x - half, top: y - half / shape, right: x + half, bottom: y + half / shape }
+}
+
+fn span(values: [F64]) -> (F64, F64) { (values.min() else 0.0, values.max() else 0.0) }
+
+// Both pictures of a terrace are taken in daylight, so that only the crop differs.
+pub fn paint_terrace(canvas: HTMLCanvasElement, terrace: Plot, crop: Crop) {
+  pen = canvas.get_context("2d") else return
+  view = view_of(terrace)
+  frame(pen, view)
+  pen.fill_style = "#5f9549"
+  fill_area(pen, view)
+  terraces.paint(pen, [terrace], none)
+  plants.paint_still(pen, crop_in(terrace, crop))
+}
+
+pub fn paint_duck(canvas: HTMLCanvasElement, temper: Temper) {
+  pen = canvas.get_context("2d") else return
+  frame(pen, Area { left: -17.0, top: -27.0, right: 19.0, bottom: 9.0 })
+  ducks.paint_portrait(pen, temper)
+}

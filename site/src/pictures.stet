@@ -1,0 +1,32 @@
+// Small pictures that sit among the page's words.
+import browser
+import ./art/snapshots
+import ./rules/crop { Crop }
+import ./rules/duck { Temper }
+import ./rules/hillside { Plot }
+
+pub view TerracePicture(terrace: Plot, crop: Crop, label: Str) {
+  <canvas
+    width={snapshots.terrace_width}
+    height={snapshots.terrace_height}
+    role="img"
+    aria-label={label}
+    on.mount={snapshots.paint_terrace(element, terrace, crop)}
+  ></canvas>
+}
+
+pub view DuckPicture(temper: Temper) {
+  <canvas
+    class="duck"
+    width="108"
+    height="108"
+    aria-hidden="true"
+    on.mount={snapshots.paint_duck(element, temper)}
+  ></canvas>
+}
+
+pub view Stars(count: Int) {
+  <span class="stars" role="img" aria-label="{count} of 3 stars">
+    for star in 1..=3 { <span class.earned={star <= count}>"★"</span> }
+  </span>
+}
