@@ -1,21 +1,27 @@
 // A game in which the player leads a flock of ducks through rice terraces.
+import ./commands
 import ./game
 import ./hud { Hud }
 import ./input
 import ./menu { Menu }
+import ./pause { Pause }
 import ./report { Report }
 import ./stage { Stage }
 
+fn press_key(event: KeyEvent) {
+  if game.screen != :playing { return }
+  input.press_key(event)
+  commands.press_key(event)
+}
+
 view Page() {
-  <main
-    on.keydown={if game.screen == :playing { input.press_key(event) }}
-    on.keyup={input.release_key(event)}
-  >
+  <main on.keydown={press_key(event)} on.keyup={input.release_key(event)}>
     <Stage/>
     match game.screen {
       :menu => <Menu/>
       :playing | :paused => <Hud/>
       :report => <Report day={game.today}/>
     }
+    if game.screen == :paused { <Pause/> }
   </main>
 }

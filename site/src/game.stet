@@ -24,6 +24,24 @@ fn begin(hill: Hill, next: Screen) {
 
 pub fn call_home() { @today.call_home() }
 
+pub fn pause() {
+  if @screen != :playing { return }
+  input.let_go()
+  @screen = :paused
+}
+
+pub fn resume() {
+  if @screen == :paused { @screen = :playing }
+}
+
+// A player who has gone to another window can't see a warning, so the day waits for them.
+task pause_when_away {
+  loop {
+    await Window.wait_for(["blur", "visibilitychange"])
+    pause()
+  }
+}
+
 task run_the_day {
   run while @screen is :menu | :playing
 

@@ -26,9 +26,17 @@ pub view Hud() {
         </div>
       </dl>
       <div class="buttons">
-        <button class="ghost small" disabled={not @is_daylight} on.click={game.call_home()}>
+        <button
+          class="ghost"
+          title="Bring on the sunset (H)"
+          disabled={not @is_daylight}
+          on.click={game.call_home()}
+        >
           <Icon name={icons.sunset}/>
           "Call home"
+        </button>
+        <button class="ghost icon" aria-label="Pause" title="Pause (P)" on.click={game.pause()}>
+          <Icon name={icons.pause}/>
         </button>
       </div>
     </div>

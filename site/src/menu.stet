@@ -1,5 +1,6 @@
 // The first screen, which explains the game and offers the hillsides.
 import ./game
+import ./guide
 import ./rules/hills { Hill }
 
 pub view Menu() {
@@ -9,6 +10,8 @@ pub view Menu() {
       "Ducks eat the weeds in a rice field, but a crowded flock flattens the young plants. "
       "Keep them moving, and have them home by dark."
     </p>
+    <guide.Controls/>
+    <guide.FieldNotes/>
     <div class="hills" role="group" aria-label="Hillside">
       for hill in Hill.all { <HillChoice hill={hill}/> }
     </div>
