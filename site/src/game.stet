@@ -1,8 +1,11 @@
 // The state of the game, and the loop that runs it.
+import storage
 import ./input
+import ./rules/bests { Bests }
 import ./rules/day { Day }
 import ./rules/hills { Hill }
 import ./rules/old_hand
+import ./rules/tally { score_of }
 import ./rules/ticker { Ticker }
 
 pub type Screen = menu | playing | paused | report
@@ -10,15 +13,21 @@ pub type Screen = menu | playing | paused | report
 pub var screen = Screen.menu
 
 // Behind the menu, this is a day that the old hand is working.
-pub var today = Day(:steps)
+pub var today = old_hand.day_under_way(:steps)
 
-pub fn show_menu(hill: Hill) { begin(hill, :menu) }
+live saved = storage.slot("bests", Bests {})
+pub live best_days = @saved.value
+pub var is_new_best = false
 
-pub fn start(hill: Hill) { begin(hill, :playing) }
+var prefers_stillness = Window.matches_media("(prefers-reduced-motion: reduce)")
 
-fn begin(hill: Hill, next: Screen) {
+pub fn show_menu(hill: Hill) { begin(old_hand.day_under_way(hill), :menu) }
+
+pub fn start(hill: Hill) { begin(Day(hill), :playing) }
+
+fn begin(take first: Day, next: Screen) {
   input.let_go()
-  @today = Day(hill)
+  @today = first
   @screen = next
 }
 
@@ -43,7 +52,7 @@ task pause_when_away {
 }
 
 task run_the_day {
-  run while @screen is :menu | :playing
+  run while @screen == :playing or (@screen == :menu and not @prefers_stillness)
 
   var clock = Ticker(), last_frame = await Window.next_frame()
   loop {
@@ -65,5 +74,9 @@ fn advance() {
 }
 
 fn end_day() {
-  if @screen == :menu { @today = Day(@today.hill) } else { @screen = :report }
+  hill = @today.hill
+  if @screen == :menu { return show_menu(hill) }
+  score = score_of(@today)
+  @screen = :report
+  @is_new_best = @saved.change(it => it.offer(hill, score))
 }

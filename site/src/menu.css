@@ -5,7 +5,7 @@
   translate: 0 -50%;
   display: grid;
   gap: 14px;
-  width: min(370px, 100vw - 24px);
+  width: min(400px, 100vw - 24px);
   max-height: calc(100dvh - 24px);
   padding: 24px;
   overflow-y: auto;
@@ -45,6 +45,12 @@ h1 i {
 
 .hills small {
   grid-row: 2;
+}
+
+.hills :global(.stars) {
+  justify-self: end;
+  font-size: 1.1rem;
+  line-height: 1.1;
 }
 
 .primary {

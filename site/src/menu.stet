@@ -1,14 +1,17 @@
 // The first screen, which explains the game and offers the hillsides.
 import ./game
 import ./guide
+import ./pictures { Stars }
 import ./rules/hills { Hill }
+import ./rules/tally { rice_goal, weeding_goal }
 
 pub view Menu() {
   <section class="menu paper" aria-label="Menu">
     <h1>"Ducks " <i>"to the"</i> " Paddies"</h1>
     <p>
-      "Ducks eat the weeds in a rice field, but a crowded flock flattens the young plants. "
-      "Keep them moving, and have them home by dark."
+      "Ducks eat the weeds, but a crowd flattens the young rice. "
+      "Clear {weeding_goal}% of the weeds, spare {rice_goal}% of the rice, "
+      "and have every duck home by dark."
     </p>
     <guide.Controls/>
     <guide.FieldNotes/>
@@ -22,6 +25,8 @@ pub view Menu() {
 }
 
 view HillChoice(hill: Hill) {
+  live best = game.best_days.on(hill)
+
   <button
     class="plain"
     aria-label={hill.title}
@@ -30,5 +35,9 @@ view HillChoice(hill: Hill) {
   >
     <b>{hill.title}</b>
     <small>"{hill.ducks} ducks, {hill.hillside().terraces().size} terraces"</small>
+    <Stars count={@best?.stars() else 0}/>
+    if @best is some(best) {
+      <small class="best">"{best.weeds_percent}% weeded, {best.rice_percent}% standing"</small>
+    }
   </button>
 }

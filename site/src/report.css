@@ -33,6 +33,10 @@ h2 {
   font-size: 1.2rem;
 }
 
+.badge {
+  margin-left: 8px;
+}
+
 ul, ol {
   margin: 0 0 6px;
   padding: 0;

@@ -27,6 +27,7 @@ pub view Report(day: Day) {
       <header>
         <div>
           <small>"Evening on {day.hill.title}"</small>
+          if game.is_new_best { <span class="badge success">"Your best day here"</span> }
           <h1>"{verdict(@score.stars())} " <Stars count={@score.stars()}/></h1>
         </div>
         <Choices day={day}/>

@@ -1,12 +1,20 @@
 // A keeper who plays by itself, with only the controls that a person has. It works the hillside
 // behind the menu, and shows in the tests that every star can be won.
-import ./day { Controls, Day }
+import ./day { Controls, Day, ticks_per_second }
+import ./hills { Hill }
 import ./route { walk_toward }
 import ./steering { flap_range }
 import ./vector { Vector }
 
 // The flag is kept this far ahead of the flock.
 const leading_distance = 90.0
+
+// A day on which the flock is already out at work.
+pub fn day_under_way(hill: Hill) -> Day {
+  var day = Day(hill)
+  for _ in 0..7 * ticks_per_second { day.advance(controls_for(day)) }
+  day
+}
 
 pub fn controls_for(day: Day) -> Controls {
   crowded = day.crop.rice.first_where(rice => {

@@ -1,4 +1,3 @@
-import ./hills { Hill }
 import ./tally { score_of }
 
 test "three stars can be won on every hillside" {

@@ -1,4 +1,5 @@
 // The figures for a day's work, and the stars that they earn.
+import json { Json }
 import ./crop { Crop }
 import ./day { Day }
 import ./hillside { Plot }
@@ -7,11 +8,13 @@ import ./rice { plants_per_patch }
 pub const weeding_goal = 80
 pub const rice_goal = 95
 
-pub data Share { part: Int, whole: Int }
+pub type Percent = Int where 0 <= it <= 100
+
+pub data Share { part: Int, whole: Int } where 0 <= part <= whole
 
 // This rounds down, so 100% means every one.
-pub fn Share.percent(self) -> Int {
-  claim if 0 <= @part <= @whole { 0 <= result <= 100 and (result == 100) == (@part == @whole) }
+pub fn Share.percent(self) -> Percent {
+  claim (result == 100) == (@part == @whole)
 
   if @whole == 0 { 100 } else { @part * 100 / @whole }
 }
@@ -38,7 +41,8 @@ pub fn crop_in(terrace: Plot, crop: Crop) -> Crop {
   }
 }
 
-pub data Score { weeds_percent: Int, rice_percent: Int, ducks_out: Int }
+pub data Score { weeds_percent: Percent, rice_percent: Percent, ducks_out: Int }
+pub Score is Json
 
 pub fn score_of(day: Day) -> Score {
   Score {

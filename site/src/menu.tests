@@ -1,0 +1,101 @@
+import test_tabs { BrowserTab, css, open_blank_tab, role, wait }
+import ./playing { canvas, hold, open_game, open_menu, point_at, reading }
+import ./rules/vector { Vector }
+
+with test_tabs
+
+fn stars_shown(tab: BrowserTab) -> List<Int> {
+  List.filled_by(3, index => tab.count(css(".hills button:nth-child({index + 1}) .earned")))
+}
+
+test "the menu offers three hillsides, and starts the one that's chosen" {
+  tab = open_menu()
+  expect tab.texts(css(".hills small"))
+    == ["12 ducks, 4 terraces", "18 ducks, 6 terraces", "24 ducks, 9 terraces"]
+  expect stars_shown(tab) == [0, 0, 0]
+  tab.click("The Cloud Stairs")
+  wait(2s)
+  tab.click("Open the gate")
+  expect tab.texts(css(".hud dd")) == ["2:30", "0%", "100%", "0 out, 24 home"]
+}
+
+test "the day behind the menu starts over when it ends, and wins the player nothing" {
+  set_time_limit(2m)
+  tab = open_menu()
+  tab.resize(400, 700)
+  wait(125s)
+  expect tab.is_visible("Open the gate") and stars_shown(tab) == [0, 0, 0]
+}
+
+test "for someone who prefers less motion, the day behind the menu stands still" {
+  tab = open_blank_tab()
+  tab.set_reduced_motion(true)
+  tab.set_frame_rate(4)
+  tab.visit("/")
+  before = tab.name_of(canvas)
+  always(() => tab.name_of(canvas) == before, () => wait(30s))
+  tab.click("Open the gate")
+  wait(1500ms)
+  expect reading(tab, "clock") == "1:29"
+}
+
+// Walks each row of terraces at an even pace, with the flag alongside, and comes back to the pond.
+fn sweep_the_terraces(tab: BrowserTab) {
+  var aim = Vector { x: 450.0, y: 660.0 }
+  point_at(tab, aim.x, aim.y)
+  wait(4s)
+
+  // Each leg has the key to hold, where the flag ends up, and how many seconds it takes.
+  legs = [
+    ("d", 980.0, 665.0, 13),
+    ("d", 1050.0, 520.0, 4),
+    ("a", 380.0, 520.0, 17),
+    ("w", 520.0, 380.0, 4),
+    ("d", 940.0, 380.0, 11),
+    ("a", 720.0, 520.0, 3),
+    ("s", 620.0, 620.0, 3),
+    ("a", 400.0, 660.0, 6),
+  ]
+
+  for (key, x, y, seconds) in legs {
+    stride = (Vector { x, y } - aim) / F64(seconds)
+    for _ in 0..seconds {
+      aim += stride
+      point_at(tab, aim.x, aim.y)
+      hold(tab, key, 250ms)
+      wait(750ms)
+    }
+  }
+}
+
+test "a good day's stars are in the report, and still in the menu after a reload" {
+  set_time_limit(4m)
+  tab = open_game()
+  sweep_the_terraces(tab)
+  (weeds, rice) = (reading(tab, "weeds"), reading(tab, "rice"))
+  wait(40s)
+  expect tab.texts(css(".goals b"))
+    == ["{weeds} of the weeds eaten", "{rice} of the rice standing", "Every duck home"]
+  expect tab.is_visible(role(:img, "3 of 3 stars")) and tab.is_visible("Your best day here")
+
+  tab.click("Play again")
+  tab.click("Call home")
+  wait(3s)
+  expect tab.is_visible(role(:img, "0 of 3 stars")) and not tab.is_visible("Your best day here")
+  tab.reload()
+  expect stars_shown(tab) == [3, 0, 0]
+  expect tab.texts(css(".best")) == ["{weeds} weeded, {rice} standing"]
+}
+
+test "saved scores that can't be read are passed over" {
+  tab = open_menu()
+  tab.store(
+    :local,
+    "bests",
+    `{"by_hill":{"heron":{"weeds_percent":90,"rice_percent":80,"ducks_out":0}}}`,
+  )
+  expect stars_shown(tab) == [0, 2, 0]
+  tab.store(:local, "bests", `{"by_hill":{"heron":{"weeds_percent":900}}}`)
+  tab.reload()
+  expect stars_shown(tab) == [0, 0, 0]
+}
