@@ -2,11 +2,13 @@
 import storage
 import ./input
 import ./rules/bests { Bests }
+import ./rules/cues { counts_of, cues_between }
 import ./rules/day { Day }
 import ./rules/hills { Hill }
 import ./rules/old_hand
 import ./rules/tally { score_of }
 import ./rules/ticker { Ticker }
+import ./sounds
 
 pub type Screen = menu | playing | paused | report
 
@@ -14,6 +16,9 @@ pub var screen = Screen.menu
 
 // Behind the menu, this is a day that the old hand is working.
 pub var today = old_hand.day_under_way(:steps)
+
+// How things stood at the last frame, from which to tell what should be heard.
+var last_counts = counts_of(@today)
 
 live saved = storage.slot("bests", Bests {})
 pub live best_days = @saved.value
@@ -23,11 +28,15 @@ var prefers_stillness = Window.matches_media("(prefers-reduced-motion: reduce)")
 
 pub fn show_menu(hill: Hill) { begin(old_hand.day_under_way(hill), :menu) }
 
-pub fn start(hill: Hill) { begin(Day(hill), :playing) }
+pub fn start(hill: Hill) {
+  sounds.wake()
+  begin(Day(hill), :playing)
+}
 
 fn begin(take first: Day, next: Screen) {
   input.let_go()
   @today = first
+  @last_counts = counts_of(@today)
   @screen = next
 }
 
@@ -59,6 +68,7 @@ task run_the_day {
     now = await Window.next_frame()
     for _ in 0..clock.ticks_in(now - last_frame) { advance() }
     last_frame = now
+    sound_changes()
     if @today.phase() == :night { end_day() }
   }
 }
@@ -71,6 +81,15 @@ fn advance() {
   }
 
   @today.advance(controls)
+}
+
+fn sound_changes() {
+  counts = counts_of(@today)
+  if @screen == :playing {
+    for cue in cues_between(@last_counts, counts) { sounds.play(cue) }
+  }
+
+  @last_counts = counts
 }
 
 fn end_day() {

@@ -3,6 +3,7 @@ import icons { Icon }
 import ./game
 import ./rules/advice { Advice, advice_for }
 import ./rules/tally { rice_goal, score_of, weeding_goal }
+import ./sounds
 
 pub view Hud() {
   live score = score_of(game.today)
@@ -25,23 +26,36 @@ pub view Hud() {
           <dd>"{game.today.flock.out.size} out, {game.today.flock.home.size} home"</dd>
         </div>
       </dl>
-      <div class="buttons">
-        <button
-          class="ghost"
-          title="Bring on the sunset (H)"
-          disabled={not @is_daylight}
-          on.click={game.call_home()}
-        >
-          <Icon name={icons.sunset}/>
-          "Call home"
-        </button>
-        <button class="ghost icon" aria-label="Pause" title="Pause (P)" on.click={game.pause()}>
-          <Icon name={icons.pause}/>
-        </button>
-      </div>
+      <Buttons can_call_home={@is_daylight}/>
     </div>
     <p role="status" class.urgent={@advice is :crowding(_)}>{words_for(@advice)}</p>
   </header>
+}
+
+view Buttons(can_call_home: Bool) {
+  <div class="buttons">
+    <button
+      class="ghost"
+      title="Bring on the sunset (H)"
+      disabled={not can_call_home}
+      on.click={game.call_home()}
+    >
+      <Icon name={icons.sunset}/>
+      "Call home"
+    </button>
+    <button
+      class="ghost icon"
+      aria-label="Mute"
+      aria-pressed={sounds.is_muted}
+      title="Mute (M)"
+      on.click={sounds.toggle()}
+    >
+      <Icon name={if sounds.is_muted { icons.volume_x } else { icons.volume_2 }}/>
+    </button>
+    <button class="ghost icon" aria-label="Pause" title="Pause (P)" on.click={game.pause()}>
+      <Icon name={icons.pause}/>
+    </button>
+  </div>
 }
 
 // The notch in the bar marks the goal.

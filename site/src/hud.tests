@@ -65,3 +65,13 @@ test "holding the button or Space flaps the flag, which breaks up a crowd in tim
   if uses_button { tab.pointer_up() } else { tab.key_up("space") }
   expect becomes_true(20s, () => reading(tab, "rice") != rice_before)
 }
+
+test "the sound is muted by its button or by M, and stays so after a reload" {
+  tab = open_game()
+  tab.click("Mute")
+  tab.reload()
+  tab.click("Open the gate")
+  expect tab.attribute("Mute", "aria-pressed") == "true"
+  tab.press("m")
+  expect tab.attribute("Mute", "aria-pressed") == "false"
+}
