@@ -31,7 +31,7 @@ dd {
 
 .tempers {
   display: grid;
-  grid-template-columns: repeat(3, 1fr);
+  grid-template-columns: repeat(3, auto);
   margin: 0;
   padding: 0;
 }
@@ -41,6 +41,10 @@ dd {
   align-items: center;
   gap: 2px;
   line-height: 1.15;
+}
+
+.tempers small {
+  font-size: 0.75rem;
 }
 
 .ring {

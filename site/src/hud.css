@@ -4,6 +4,7 @@
   display: grid;
   justify-items: center;
   gap: 6px;
+  font-size: 1rem;
   pointer-events: none;
   user-select: none;
 }
@@ -100,4 +101,73 @@ p {
 
 p.urgent {
   background: #b82a1a;
+}
+
+/* In a small window the sky is shallow, and the bar has to be too. */
+@media (max-width: 800px), (max-height: 520px) {
+  .hud {
+    inset: 3px 4px auto;
+    gap: 2px;
+    font-size: 0.75rem;
+  }
+
+  .bar {
+    gap: 0 8px;
+    padding: 2px 4px 2px 12px;
+  }
+
+  dl {
+    gap: 0 12px;
+  }
+
+  dt {
+    font-size: 0.68rem;
+  }
+
+  dd {
+    font-size: 0.8rem;
+  }
+
+  #weeds, #rice {
+    width: 5.2rem;
+  }
+
+  #ducks {
+    width: 6.2rem;
+  }
+
+  #clock {
+    width: 3.2rem;
+  }
+
+  .gauge {
+    width: 50%;
+  }
+
+  .buttons button {
+    min-height: 32px;
+    height: 32px;
+  }
+
+  .buttons span {
+    display: none;
+  }
+
+  p {
+    padding-block: 0;
+  }
+}
+
+@media (max-width: 540px) {
+  .bar {
+    padding: 6px 8px 2px;
+  }
+
+  dl {
+    column-gap: 8px;
+  }
+
+  .buttons span {
+    display: inline;
+  }
 }

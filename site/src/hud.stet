@@ -36,12 +36,13 @@ view Buttons(can_call_home: Bool) {
   <div class="buttons">
     <button
       class="ghost"
+      aria-label="Call home"
       title="Bring on the sunset (H)"
       disabled={not can_call_home}
       on.click={game.call_home()}
     >
       <Icon name={icons.sunset}/>
-      "Call home"
+      <span>"Call home"</span>
     </button>
     <button
       class="ghost icon"

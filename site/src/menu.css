@@ -4,15 +4,23 @@
   left: clamp(12px, 2.5vw, 48px);
   translate: 0 -50%;
   display: grid;
-  gap: 14px;
+  gap: clamp(8px, 1.6vh, 14px);
   width: min(400px, 100vw - 24px);
   max-height: calc(100dvh - 24px);
-  padding: 24px;
+  padding: clamp(14px, 3vh, 24px) 22px;
+  font-size: 0.9rem;
+  line-height: 1.35;
   overflow-y: auto;
 }
 
+.part {
+  display: grid;
+  align-content: center;
+  gap: inherit;
+}
+
 h1 {
-  font-size: 2.6rem;
+  font-size: min(2.6rem, 9vw);
   line-height: 1;
   color: #24583a;
 }
@@ -35,6 +43,8 @@ h1 i {
   padding: 7px 12px;
   border: 2px solid var(--rule);
   border-radius: var(--radius);
+  font-size: inherit;
+  line-height: inherit;
   text-align: start;
 }
 
@@ -56,4 +66,36 @@ h1 i {
 .primary {
   min-height: 46px;
   font-size: 1.1rem;
+}
+
+.sideways {
+  display: none;
+  text-align: center;
+}
+
+@media (max-width: 600px) and (orientation: portrait) {
+  .menu {
+    left: 50%;
+    translate: -50% -50%;
+    padding: 14px 16px;
+  }
+
+  .sideways {
+    display: block;
+  }
+}
+
+@media (max-height: 600px) and (orientation: landscape) {
+  .menu {
+    left: 50%;
+    translate: -50% -50%;
+    grid-template-columns: 4fr 3fr;
+    gap: 10px 22px;
+    width: min(760px, 100vw - 24px);
+    padding: 16px 20px;
+  }
+
+  h1 {
+    font-size: 2rem;
+  }
 }

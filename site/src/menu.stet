@@ -7,20 +7,25 @@ import ./rules/tally { rice_goal, weeding_goal }
 
 pub view Menu() {
   <section class="menu paper" aria-label="Menu">
-    <h1>"Ducks " <i>"to the"</i> " Paddies"</h1>
-    <p>
-      "Ducks eat the weeds, but a crowd flattens the young rice. "
-      "Clear {weeding_goal}% of the weeds, spare {rice_goal}% of the rice, "
-      "and have every duck home by dark."
-    </p>
-    <guide.Controls/>
-    <guide.FieldNotes/>
-    <div class="hills" role="group" aria-label="Hillside">
-      for hill in Hill.all { <HillChoice hill={hill}/> }
+    <div class="part">
+      <h1>"Ducks " <i>"to the"</i> " Paddies"</h1>
+      <p>
+        "Ducks eat the weeds, but a crowd flattens the young rice. "
+        "Clear {weeding_goal}% of the weeds, spare {rice_goal}% of the rice, "
+        "and have every duck home by dark."
+      </p>
+      <guide.Controls/>
+      <guide.FieldNotes/>
     </div>
-    <button class="primary" autofocus on.click={game.start(game.today.hill)}>
-      "Open the gate"
-    </button>
+    <div class="part">
+      <div class="hills" role="group" aria-label="Hillside">
+        for hill in Hill.all { <HillChoice hill={hill}/> }
+      </div>
+      <button class="primary" autofocus on.click={game.start(game.today.hill)}>
+        "Open the gate"
+      </button>
+      <small class="sideways">"Turn the screen sideways for bigger ducks."</small>
+    </div>
   </section>
 }
 
