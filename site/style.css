@@ -19,7 +19,7 @@ body {
   color: var(--ink);
 }
 
-main:focus {
+main:focus, #stage:focus {
   outline: none;
 }
 

@@ -40,7 +40,12 @@ fn begin(take first: Day, next: Screen) {
   @screen = next
 }
 
-pub fn call_home() { @today.call_home() }
+pub fn call_home() {
+  @today.call_home()
+
+  // The button is about to be disabled, and some browsers would send it no more keys.
+  Window.focus("stage")
+}
 
 pub fn pause() {
   if @screen != :playing { return }
@@ -74,12 +79,8 @@ task run_the_day {
 }
 
 fn advance() {
-  controls = if @screen == :menu {
-    old_hand.controls_for(@today)
-  } else {
-    input.controls_for(@today)
-  }
-
+  if @screen == :menu { return old_hand.work(edit @today) }
+  controls = input.controls_for(@today)
   @today.advance(controls)
 }
 

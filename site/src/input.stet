@@ -42,7 +42,8 @@ fn walk_for(day: Day) -> List<Direction> {
 }
 
 pub fn press_key(event: KeyEvent) {
-  // With one of these, the key is a shortcut of the browser's, and may never be reported let go.
+  // A Mac doesn't report a key that's let go while Command is down.
+  if event.meta { @held_keys = Set<Text>() }
   if event.ctrl or event.meta or event.alt { return }
   if direction_of(event.code) is none and event.code != flap_key { return }
   event.prevent_default()

@@ -1,6 +1,6 @@
-import test_tabs { wait }
+import test_tabs { BrowserTab, wait }
 import ./art/camera { bend }
-import ./playing { canvas, flag_is_over, hold, keeper_is_at, open_game, point_at }
+import ./playing { canvas, color_over, flag_is_over, hold, keeper_is_at, open_game, point_at }
 
 with test_tabs
 
@@ -46,4 +46,44 @@ test "on a touch screen the keeper walks after a finger, until the touch is canc
   tab.finger_down(canvas, finger.x, finger.y)
   wait(4s)
   expect flag_is_over(tab, "Shrine Terrace")
+}
+
+test "the keys still walk after Call home has been clicked" {
+  tab = open_game()
+  wait(2s)
+  tab.click("Call home")
+  hold(tab, "down", 1s)
+  expect tab.is_focused(canvas) and keeper_is_at(tab, 500.0, 720.0)
+}
+
+test "the browser's own shortcuts don't walk the keeper, or leave a key stuck" {
+  tab = open_game()
+  wait(1s)
+  tab.key_down("right")
+  wait(1s)
+  tab.key_down("meta")
+  tab.key_down("a")
+  wait(1s)
+  expect keeper_is_at(tab, 680.0, 580.0)
+}
+
+test "a second finger flaps the flag without moving it" {
+  tab = open_game(has_touch: true)
+  finger = bend(Vector { x: 400.0, y: 660.0 })
+  tab.finger_down(canvas, finger.x, finger.y)
+  wait(8s)
+  expect has_ducks_round(tab, 400.0, 660.0)
+  tab.finger_down(canvas, 900.0, 380.0, finger: 2)
+  wait(2s)
+  expect flag_is_over(tab, "the pond") and not has_ducks_round(tab, 400.0, 660.0)
+}
+
+// Plumage is warmer in color than the water and its ripples.
+fn has_ducks_round(tab: BrowserTab, x: F64, y: F64) -> Bool {
+  [-40.0, -20.0, 20.0, 40.0].any(across => {
+    [-20.0, 0.0, 20.0].any(down => {
+      color = color_over(tab, x + across, y + down)
+      color.r > color.b + 10
+    })
+  })
 }

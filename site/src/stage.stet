@@ -41,7 +41,8 @@ pub view Stage() {
     pen = canvas.get_context("2d") else return
     backdrop = scene.backdrop_for(@lens, game.today.hillside)
     loop {
-      scene.paint(pen, @lens.view(), backdrop, game.today, input.aim)
+      aim = if game.screen == :playing { input.aim } else { none }
+      scene.paint(pen, @lens.view(), backdrop, game.today, aim)
 
       // A day that's paused or over needs no more painting.
       painted_tick = game.today.tick
@@ -53,6 +54,7 @@ pub view Stage() {
     id="stage"
     width={@lens.pixel_width()}
     height={@lens.pixel_height()}
+    tabindex="-1"
     role="img"
     aria-label="The rice terraces. {@whereabouts}"
     on.pointerdown={input.press_pointer(event, place_of(event))}

@@ -12,8 +12,14 @@ const leading_distance = 90.0
 // A day on which the flock is already out at work.
 pub fn day_under_way(hill: Hill) -> Day {
   var day = Day(hill)
-  for _ in 0..7 * ticks_per_second { day.advance(controls_for(day)) }
+  for _ in 0..12 * ticks_per_second { work(edit day) }
   day
+}
+
+// Plays one tick, and calls the flock home once there's nothing left to weed.
+pub fn work(edit day: Day) {
+  if not day.crop.weeds.any(weed => weed.is_growing()) { day.call_home() }
+  day.advance(controls_for(day))
 }
 
 pub fn controls_for(day: Day) -> Controls {

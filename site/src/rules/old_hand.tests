@@ -2,7 +2,7 @@ import ./tally { score_of }
 
 test "three stars can be won on every hillside" {
   var day = Day(each(Hill.steps, Hill.heron, Hill.clouds))
-  while day.phase() != :night { day.advance(controls_for(day)) }
+  while day.phase() != :night { work(edit day) }
   expect score_of(day).stars() == 3
 }
 
