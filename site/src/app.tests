@@ -14,6 +14,7 @@ test "the canvas follows the window's size" {
 }
 
 test "on a phone or a laptop, everything fits, and the bar can't cover a warning" {
+  set_time_limit(2m)
   (width, height) = each((360, 640), (390, 844), (667, 375), (844, 390), (1024, 540), (1366, 620))
   tab = open_menu(has_touch: width < 1000)
   tab.resize(width, height)
@@ -34,6 +35,7 @@ test "on a phone or a laptop, everything fits, and the bar can't cover a warning
 }
 
 test "random clicks and keys never break the page" {
+  set_time_limit(2m)
   tab = open_menu()
   tab.run_random_steps(40)
 }

@@ -1,5 +1,5 @@
 import test_tabs { BrowserTab, becomes_true, css, wait }
-import ./playing { advice_shown, color_over, lead_into_the_rice, open_game, reading }
+import ./playing { advice_shown, color_over, lead_into_the_rice, open_game, point_at, reading }
 import ./rules/day { Day }
 
 with test_tabs
@@ -36,6 +36,7 @@ fn shows_a_ring(tab: BrowserTab) -> Bool {
 }
 
 test "a ring is on the screen for the two seconds before any rice falls" {
+  set_time_limit(2m)
   tab = open_game()
   lead_into_the_rice(tab)
   expect not shows_a_ring(tab)
@@ -52,6 +53,7 @@ test "a ring is on the screen for the two seconds before any rice falls" {
 }
 
 test "holding the button or Space flaps the flag, which breaks up a crowd in time" {
+  set_time_limit(2m)
   tab = open_game()
   lead_into_the_rice(tab)
   wait(7s)
@@ -74,4 +76,31 @@ test "the sound is muted by its button or by M, and stays so after a reload" {
   expect tab.attribute("Mute", "aria-pressed") == "true"
   tab.press("m")
   expect tab.attribute("Mute", "aria-pressed") == "false"
+}
+
+fn percent_filled(tab: BrowserTab, id: Str) -> Text {
+  share = tab.bounding_box(css("#{id} .level")).width / tab.bounding_box(css("#{id} .gauge")).width
+  "{(share * 100.0).to_fixed(0)}%"
+}
+
+test "the gauges are filled to their figures, which are the ones that the report gives" {
+  set_time_limit(2m)
+  tab = open_game()
+  lead_into_the_rice(tab)
+  wait(12s)
+  point_at(tab, 330.0, 660.0)
+  wait(20s)
+  (weeds, rice) = (reading(tab, "weeds"), reading(tab, "rice"))
+  expect weeds != "0%" and rice != "100%"
+  expect percent_filled(tab, "weeds") == weeds and percent_filled(tab, "rice") == rice
+
+  tab.press("h")
+  var last = (weeds, rice)
+  while tab.count(css(".hud")) == 1 {
+    last = (reading(tab, "weeds"), reading(tab, "rice"))
+    wait(250ms)
+  }
+
+  expect tab.texts(css(".goals b"))[..2]
+    == ["{last.0} of the weeds eaten", "{last.1} of the rice standing"]
 }

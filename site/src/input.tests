@@ -87,3 +87,17 @@ fn has_ducks_round(tab: BrowserTab, x: F64, y: F64) -> Bool {
     })
   })
 }
+
+test "the flag comes to rest right under the pointer, though the terraces are drawn bent" {
+  tab = open_game()
+  point_at(tab, 345.0, 445.0)
+  hold(tab, "left", 1s)
+  wait(2s)
+  expect flag_is_over(tab, "Banana Terrace")
+  point_at(tab, 335.0, 445.0)
+  wait(1s)
+  expect flag_is_over(tab, "dry land")
+  point_at(tab, 345.0, 435.0)
+  wait(1s)
+  expect flag_is_over(tab, "dry land")
+}

@@ -1,5 +1,5 @@
 import test_tabs { BrowserTab, css, open_blank_tab, role, wait }
-import ./playing { canvas, hold, open_game, open_menu, point_at, reading }
+import ./playing { canvas, color_over, hold, open_game, open_menu, point_at, reading }
 import ./rules/vector { Vector }
 
 with test_tabs
@@ -98,4 +98,13 @@ test "saved scores that can't be read are passed over" {
   tab.store(:local, "bests", `{"by_hill":{"heron":{"weeds_percent":900}}}`)
   tab.reload()
   expect stars_shown(tab) == [0, 0, 0]
+}
+
+test "the scenery is that of the chosen hillside" {
+  tab = open_menu()
+  grass = color_over(tab, 1180.0, 690.0)
+  tab.click("The Cloud Stairs")
+  wait(250ms)
+  bank = color_over(tab, 1180.0, 690.0)
+  expect grass.g > grass.r + 20 and bank.r > 200 and bank.r > bank.g
 }

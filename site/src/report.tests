@@ -25,6 +25,7 @@ fn numbers_in(text: Str) -> List<Int> {
 }
 
 test "a day in the pond lists every terrace untouched, and earns no star" {
+  set_time_limit(2m)
   tab = open_game()
   wait(105s)
   expect tab.is_visible(role(:img, "0 of 3 stars"))
@@ -81,6 +82,7 @@ fn is_purple(color: TestColor) -> Bool { color.b > color.g + 15 and color.r > co
 fn is_straw(color: TestColor) -> Bool { 20 <= color.r - color.g <= 30 and 60 <= color.b <= 110 }
 
 test "the pictures of a terrace show the weeds and the flattened rice that its figures give" {
+  set_time_limit(2m)
   tab = spoil_long_terrace()
   [eaten, 36, standing, 80, _] =
     numbers_in(tab.texts(css(".terrace p"))[3]) else panic("other figures")
