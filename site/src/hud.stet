@@ -1,5 +1,6 @@
 // The bar along the top of the window. It stays over the sky, where it can't hide a warning.
 import icons { Icon }
+import widgets/tooltips
 import ./game
 import ./rules/advice { Advice, advice_for }
 import ./rules/tally { rice_goal, score_of, weeding_goal }
@@ -29,6 +30,7 @@ pub view Hud() {
       <Buttons can_call_home={@is_daylight}/>
     </div>
     <p role="status" class.urgent={@advice is :crowding(_)}>{words_for(@advice)}</p>
+    <tooltips.Tooltips/>
   </header>
 }
 
@@ -37,7 +39,8 @@ view Buttons(can_call_home: Bool) {
     <button
       class="ghost"
       aria-label="Call home"
-      title="Bring on the sunset (H)"
+      data-tip="Bring on the sunset"
+      data-tip-keys="H"
       disabled={not can_call_home}
       on.click={game.call_home()}
     >
@@ -48,12 +51,19 @@ view Buttons(can_call_home: Bool) {
       class="ghost icon"
       aria-label="Mute"
       aria-pressed={sounds.is_muted}
-      title="Mute (M)"
+      data-tip="Mute"
+      data-tip-keys="M"
       on.click={sounds.toggle()}
     >
       <Icon name={if sounds.is_muted { icons.volume_x } else { icons.volume_2 }}/>
     </button>
-    <button class="ghost icon" aria-label="Pause" title="Pause (P)" on.click={game.pause()}>
+    <button
+      class="ghost icon"
+      aria-label="Pause"
+      data-tip="Pause"
+      data-tip-keys="P"
+      on.click={game.pause()}
+    >
       <Icon name={icons.pause}/>
     </button>
   </div>

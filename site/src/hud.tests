@@ -1,4 +1,4 @@
-import test_tabs { BrowserTab, becomes_true, css, wait }
+import test_tabs { BrowserTab, becomes_true, css, role, wait }
 import ./playing { advice_shown, color_over, lead_into_the_rice, open_game, point_at, reading }
 import ./rules/day { Day }
 
@@ -103,4 +103,11 @@ test "the gauges are filled to their figures, which are the ones that the report
 
   expect tab.texts(css(".goals b"))[..2]
     == ["{last.0} of the weeds eaten", "{last.1} of the rice standing"]
+}
+
+test "resting the pointer on a button shows its key" {
+  tab = open_game()
+  tab.hover("Call home")
+  wait(1s)
+  expect tab.has_text(role(:tooltip), "Bring on the sunset") and tab.has_text(role(:tooltip), "H")
 }
