@@ -11,7 +11,7 @@ import ./rules/tally {
 }
 
 table verdict(stars: Int) -> Str {
-  3    => "A perfect day"
+  3    => "A day to be proud of"
   2    => "A good day’s work"
   1    => "Weeded, at a price"
   else => "The weeds won today"
