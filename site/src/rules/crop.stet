@@ -21,6 +21,13 @@ pub fn Weed.is_growing(self) -> Bool { @eaten_at is none }
 
 pub data SnailBed { spot: Spot, snails: Int = snails_per_bed, eaten: Int = 0 }
 
+// Whether these are the same beds as before, with no more snails in any of them.
+pub spec fn has_no_new_snails(before: [SnailBed], after: [SnailBed]) -> Bool {
+  after.size == before.size and every index, bed in before {
+    after[index].spot == bed.spot and after[index].snails <= bed.snails
+  }
+}
+
 pub data Crop { rice: List<Rice> = [], weeds: List<Weed> = [], beds: List<SnailBed> = [] }
 
 // A hillside is sown the same way every day, so that one day's work can be compared with another's.
@@ -82,6 +89,14 @@ pub fn Crop.bear(edit self, ducks: [Vector]) {
 
 // Snails creep back to their beds, so it pays a duck to remember them.
 pub fn Crop.let_snails_return(edit self, tick: Int) {
+  claim @beds == beds_at(tick, old @beds)
+
   if tick % snail_return_ticks != 0 { return }
   for edit bed in @beds { bed.snails = min(bed.snails + 1, snails_per_bed) }
+}
+
+// The beds as the ducks find them in this tick: every ten seconds, each has gained a snail.
+pub spec fn beds_at(tick: Int, beds: [SnailBed]) -> [SnailBed] {
+  if tick % 600 != 0 { return beds }
+  beds.map(bed => SnailBed { ..bed, snails: min(bed.snails + 1, 4) })
 }

@@ -1,5 +1,6 @@
 // One day on a hillside, from the opening of the gate until dark.
-import ./crop { Crop }
+import ./crop { Crop, beds_at }
+import ./duck { has_forgotten_nothing, has_noticed_all, has_noticed_only, is_of_one_mind }
 import ./flag { Flag }
 import ./flock { Flock }
 import ./hills { Hill }
@@ -39,6 +40,9 @@ pub type Day {
   claim @hillside.is_bank(@keeper.spot)
 
 pub fn Day.new(hill: Hill) -> Day {
+  claim result.flock.out.is_empty()
+    and every duck in result.flock.home { duck.snail_spots.is_empty() }
+
   hillside = hill.hillside()
   Day {
     hill,
@@ -84,6 +88,24 @@ pub fn Day.advance(edit self, controls: Controls) {
         + (if before.ducks_on(old @flock.places()) >= crowd_size { 1 } else { 0 })
   }
 
+  // Every duck that's out remembers the snails in its sight, and no others. One that has only just
+  // come through the gate still has all that it knew.
+  claim if old @phase() != :night {
+    every duck in @flock.out {
+      (any before in old @flock.out {
+        has_forgotten_nothing(before, duck)
+          and has_noticed_all(before, duck, @crop.beds)
+          and has_noticed_only(before, duck, beds_at(@tick, old @crop.beds))
+      }) or any before in old @flock.home { has_forgotten_nothing(before, duck) }
+    }
+  }
+
+  claim every duck in @flock.home {
+    any before in old (@flock.home + @flock.out) { is_of_one_mind(before, duck) }
+  }
+
+  claim if old @phase() == :night { identical(self, old self) }
+
   phase = @phase()
   if phase == :night { return }
   @tick += 1
@@ -106,6 +128,11 @@ fn Day.move_keeper(edit self, controls: Controls) {
 }
 
 fn Day.tend_gate(edit self, phase: Phase) {
+  claim every duck in @flock.out {
+    (any before in old @flock.out { identical(before, duck) })
+      or any before in old @flock.home { is_of_one_mind(before, duck) }
+  }
+
   gate = @hillside.gate()
   @flock.move_in_yard(gate, phase == :daylight)
   if @tick % gate_ticks != 0 { return }

@@ -66,3 +66,27 @@ test "with no aim, the keeper carries the flag along" {
   day.play(Controls { walk: [:right] }, 1)
   expect day.flag.at.is_within(0.01, before + Vector { x: 180.0 })
 }
+
+// Brings the flock back to the pond, takes the flag off the water, and counts the ducks that then
+// make their own way to the snails. One that has just eaten takes half a minute to want more.
+fn Day.ducks_going_to(edit self, snails: Vector) -> Int {
+  @play(Controls { aim: Vector { x: 520.0, y: 660.0 } }, 4)
+  @play(Controls { aim: Vector { x: 420.0, y: 660.0 } }, 6)
+  var seen_off = Set<Int>(), arrived = Set<Int>()
+  for _ in 0..40 * ticks_per_second {
+    @advance(Controls { walk: [:left], aim: Vector { x: 60.0, y: 660.0 } })
+    for duck in @flock.out {
+      if duck.at.x < 500.0 { seen_off.add(duck.number) }
+      if seen_off.has(duck.number) and duck.at.is_within(25.0, snails) { arrived.add(duck.number) }
+    }
+  }
+
+  arrived.size
+}
+
+test "every duck goes back from the pond to snails that it was shown, and none finds them unshown" {
+  var shown = gathered(), unshown = gathered()
+  snails = shown.crop.beds[3].spot.vector()
+  shown.play(Controls { aim: snails }, 15)
+  expect shown.ducks_going_to(snails) == 12 and unshown.ducks_going_to(snails) == 0
+}

@@ -1,5 +1,5 @@
 // A duck: what it remembers, how it eats and how it moves. How it decides is in steering.stet.
-import ./crop { Crop, SnailBed, Weed }
+import ./crop { Crop, SnailBed, Weed, has_no_new_snails }
 import ./hillside { Hillside }
 import ./vector { Spot, Vector }
 
@@ -55,14 +55,50 @@ pub fn Duck.look_for_snails(edit self, beds: [SnailBed]) {
         or beds.any(bed => bed.spot == spot and old @sees_snails_in(bed)))
   }
 
+  claim has_forgotten_nothing(old self, self) and identical(@at, old @at)
+  claim has_noticed_all(old self, self, beds) and has_noticed_only(old self, self, beds)
+
   for bed in beds {
     if @sees_snails_in(bed) and not @snail_spots.has(bed.spot) { @snail_spots.push(bed.spot) }
+  }
+}
+
+// Whether `after` is the same duck as `before`, and remembers just what it did.
+pub spec fn is_of_one_mind(before: Duck, after: Duck) -> Bool {
+  after.number == before.number
+    and after.temper == before.temper
+    and after.snail_spots == before.snail_spots
+}
+
+// Whether `after` is the same duck as `before`, and has lost nothing from its memory.
+pub spec fn has_forgotten_nothing(before: Duck, after: Duck) -> Bool {
+  after.number == before.number
+    and after.temper == before.temper
+    and every spot in before.snail_spots { after.snail_spots.has(spot) }
+}
+
+// Whether `after` remembers all of these snails that `before` had in sight.
+pub spec fn has_noticed_all(before: Duck, after: Duck, beds: [SnailBed]) -> Bool {
+  every bed in beds {
+    if bed.snails > 0 and before.at.is_within(60.0, bed.spot.vector()) {
+      after.snail_spots.has(bed.spot)
+    }
+  }
+}
+
+// Whether all that `after` has learned is of snails that `before` had in sight.
+pub spec fn has_noticed_only(before: Duck, after: Duck, beds: [SnailBed]) -> Bool {
+  every spot in after.snail_spots {
+    before.snail_spots.has(spot)
+      or (before.at.is_within(60.0, spot.vector())
+        and beds.any(bed => bed.spot == spot and bed.snails > 0))
   }
 }
 
 // The remembered bed that the duck would like to go back to, if it's in the mood.
 pub fn Duck.craving(self) -> Spot? {
   claim if result is some(spot) { @snail_spots.has(spot) }
+  claim (result is none) == (@contented_for > 0 or @snail_spots.is_empty())
 
   if @contented_for > 0 { return none }
   @snail_spots.min_by(spot => @at.distance_to(spot.vector()))
@@ -70,6 +106,9 @@ pub fn Duck.craving(self) -> Spot? {
 
 // Eats what's in reach for one tick.
 pub fn Duck.feed(edit self, edit crop: Crop, tick: Int) {
+  claim is_of_one_mind(old self, self) and identical(@at, old @at)
+  claim has_no_new_snails(old crop.beds, crop.beds) and identical(crop.rice, old crop.rice)
+
   @contented_for = max(@contented_for - 1, 0)
   @is_feeding = @dabble(edit crop.beds) or @nibble(edit crop.weeds, tick)
 }
@@ -108,6 +147,8 @@ fn Duck.nibble(edit self, edit weeds: [Weed], tick: Int) -> Bool {
 // Goes along `way` for one tick, at full speed if its length is 1 or more. A duck that meets an
 // outer bank slides along it.
 pub fn Duck.swim(edit self, way: Vector, hillside: Hillside) {
+  claim is_of_one_mind(old self, self)
+
   // A duck dawdles over its food, unless it has had a fright.
   is_dawdling = @is_feeding and way.length() < 2.5
   effort = if is_dawdling { 0.3 } else if hillside.is_water(@at) { 1.0 } else { 0.7 }

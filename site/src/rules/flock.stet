@@ -1,6 +1,6 @@
 // The flock, and the gate that it goes out and comes home by.
-import ./crop { Crop }
-import ./duck { Duck, Temper }
+import ./crop { Crop, has_no_new_snails }
+import ./duck { Duck, Temper, has_forgotten_nothing, has_noticed_all, has_noticed_only }
 import ./flag { Flag }
 import ./hillside { Hillside }
 import ./steering { Neighbor, choose_way, senses_at }
@@ -77,9 +77,24 @@ pub fn Flock.forage(
   supper: Vector?,
   tick: Int,
 ) {
+  claim identical(@home, old @home) and @out.size == old @out.size
+
+  // Whatever its temper, every duck remembers the snails in its sight, and no others. It may miss
+  // only a bed whose last snail is eaten in this very tick.
+  claim every index, before in old @out {
+    has_forgotten_nothing(before, @out[index])
+      and has_noticed_all(before, @out[index], crop.beds)
+      and has_noticed_only(before, @out[index], old crop.beds)
+  }
+
   // The ducks all choose from the same moment, so that their order gives none an advantage.
   everyone = @out.map(duck => Neighbor { at: duck.at, velocity: duck.velocity })
   for index, edit duck in @out {
+    invariant has_no_new_snails(old crop.beds, crop.beds)
+    invariant every done in 0..index { has_forgotten_nothing(old @out[done], @out[done]) }
+    invariant every done in 0..index { has_noticed_all(old @out[done], @out[done], crop.beds) }
+    invariant every done in 0..index { has_noticed_only(old @out[done], @out[done], old crop.beds) }
+
     others = everyone[..index] + everyone[index + 1..]
     duck.look_for_snails(crop.beds)
     duck.feed(edit crop, tick)
