@@ -19,6 +19,13 @@ pub data Weed { at: Vector, toughness: Int = weed_toughness, eaten_at: Int? = no
 
 pub fn Weed.is_growing(self) -> Bool { @eaten_at is none }
 
+// Whether these are the same weeds as before, and none that was eaten has grown back.
+pub spec fn has_no_new_weeds(before: [Weed], after: [Weed]) -> Bool {
+  after.size == before.size and every index, weed in before {
+    identical(after[index].at, weed.at) and (weed.is_growing() or not after[index].is_growing())
+  }
+}
+
 pub data SnailBed { spot: Spot, snails: Int = snails_per_bed, eaten: Int = 0 }
 
 // Whether these are the same beds as before, with no more snails in any of them.

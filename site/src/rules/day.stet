@@ -1,8 +1,8 @@
 // One day on a hillside, from the opening of the gate until dark.
 import ./crop { Crop, beds_at }
-import ./duck { has_forgotten_nothing, has_noticed_all, has_noticed_only, is_of_one_mind }
+import ./duck { Duck, has_forgotten_nothing, has_noticed_all, has_noticed_only, is_of_one_mind }
 import ./flag { Flag }
-import ./flock { Flock }
+import ./flock { Flock, Surroundings, has_gone_its_own_way }
 import ./hills { Hill }
 import ./hillside { Hillside }
 import ./keeper { Direction, Keeper }
@@ -88,18 +88,14 @@ pub fn Day.advance(edit self, controls: Controls) {
         + (if before.ducks_on(old @flock.places()) >= crowd_size { 1 } else { 0 })
   }
 
-  // Every duck that's out remembers the snails in its sight, and no others. One that has only just
-  // come through the gate still has all that it knew.
+  // Every duck that's out remembers the snails in its sight, and goes the way that it chooses.
   claim if old @phase() != :night {
-    every duck in @flock.out {
-      (any before in old @flock.out {
-        has_forgotten_nothing(before, duck)
-          and has_noticed_all(before, duck, @crop.beds)
-          and has_noticed_only(before, duck, beds_at(@tick, old @crop.beds))
-      }) or any before in old @flock.home { has_forgotten_nothing(before, duck) }
+    any ducks: List<Duck> {
+      (old @flock).could_have_out(ducks) and have_foraged(ducks, old self, self)
     }
   }
 
+  // A duck at home learns nothing, and forgets nothing.
   claim every duck in @flock.home {
     any before in old (@flock.home + @flock.out) { is_of_one_mind(before, duck) }
   }
@@ -118,6 +114,24 @@ pub fn Day.advance(edit self, controls: Controls) {
   @flock.forage(@hillside, edit @crop, @flag, supper, @tick)
 }
 
+// Whether each of these ducks has had its turn, in the tick between `before` and `after`.
+spec fn have_foraged(ducks: [Duck], before: Day, after: Day) -> Bool {
+  around = Surroundings {
+    hillside: before.hillside,
+    flag: after.flag,
+    supper: if before.phase() == :dusk { some(before.hillside.gate()) } else { none },
+    weeds_before: before.crop.weeds,
+    weeds_after: after.crop.weeds,
+  }
+
+  ducks.size == after.flock.out.size and every index, duck in after.flock.out {
+    has_forgotten_nothing(ducks[index], duck)
+      and has_noticed_all(ducks[index], duck, after.crop.beds)
+      and has_noticed_only(ducks[index], duck, beds_at(after.tick, before.crop.beds))
+      and has_gone_its_own_way(ducks, index, duck, around)
+  }
+}
+
 fn Day.move_keeper(edit self, controls: Controls) {
   carried = @flag.at - @keeper.spot.vector()
   for _ in 0..steps_per_tick { @keeper.step(@hillside, controls.walk) }
@@ -128,9 +142,9 @@ fn Day.move_keeper(edit self, controls: Controls) {
 }
 
 fn Day.tend_gate(edit self, phase: Phase) {
-  claim every duck in @flock.out {
-    (any before in old @flock.out { identical(before, duck) })
-      or any before in old @flock.home { is_of_one_mind(before, duck) }
+  claim (old @flock).could_have_out(@flock.out)
+  claim every duck in @flock.home {
+    any before in old (@flock.home + @flock.out) { is_of_one_mind(before, duck) }
   }
 
   gate = @hillside.gate()

@@ -1,5 +1,5 @@
 // A duck: what it remembers, how it eats and how it moves. How it decides is in steering.stet.
-import ./crop { Crop, SnailBed, Weed, has_no_new_snails }
+import ./crop { Crop, SnailBed, Weed, has_no_new_snails, has_no_new_weeds }
 import ./hillside { Hillside }
 import ./vector { Spot, Vector }
 
@@ -107,7 +107,8 @@ pub fn Duck.craving(self) -> Spot? {
 // Eats what's in reach for one tick.
 pub fn Duck.feed(edit self, edit crop: Crop, tick: Int) {
   claim is_of_one_mind(old self, self) and identical(@at, old @at)
-  claim has_no_new_snails(old crop.beds, crop.beds) and identical(crop.rice, old crop.rice)
+  claim identical(@velocity, old @velocity) and identical(crop.rice, old crop.rice)
+  claim has_no_new_snails(old crop.beds, crop.beds) and has_no_new_weeds(old crop.weeds, crop.weeds)
 
   @contented_for = max(@contented_for - 1, 0)
   @is_feeding = @dabble(edit crop.beds) or @nibble(edit crop.weeds, tick)
@@ -159,6 +160,13 @@ pub fn Duck.swim(edit self, way: Vector, hillside: Hillside) {
       return
     }
   }
+}
+
+// What becomes of the duck when it swims, for claims to speak of.
+pub fn Duck.swimming(self, way: Vector, hillside: Hillside) -> Duck {
+  var duck = self
+  duck.swim(way, hillside)
+  duck
 }
 
 // Walks straight toward a place in the yard for one tick.

@@ -1,9 +1,11 @@
 // The flock, and the gate that it goes out and comes home by.
-import ./crop { Crop, has_no_new_snails }
-import ./duck { Duck, Temper, has_forgotten_nothing, has_noticed_all, has_noticed_only }
+import ./crop { Crop, Weed, has_no_new_snails, has_no_new_weeds }
+import ./duck {
+  Duck, Temper, has_forgotten_nothing, has_noticed_all, has_noticed_only, is_of_one_mind,
+}
 import ./flag { Flag }
 import ./hillside { Hillside }
-import ./steering { Neighbor, choose_way, senses_at }
+import ./steering { Neighbor, Senses, choose_way, senses_at }
 import ./vector { Vector }
 
 const gate_reach = 20.0
@@ -22,6 +24,13 @@ pub type Flock {
   claim every number in 0..@size { numbered(@home, number) + numbered(@out, number) == 1 }
 
 spec fn numbered(ducks: [Duck], number: Int) -> Int { ducks.count(duck => duck.number == number) }
+
+// Whether each of these ducks is out already, or is one from the yard with its memory intact.
+pub spec fn Flock.could_have_out(self, ducks: [Duck]) -> Bool {
+  every duck in ducks {
+    (any same in @out { identical(same, duck) }) or any same in @home { is_of_one_mind(same, duck) }
+  }
+}
 
 pub fn Flock.new(size: Size, gate: Vector) -> Flock {
   claim result.size == size and result.out.is_empty()
@@ -87,6 +96,19 @@ pub fn Flock.forage(
       and has_noticed_only(before, @out[index], old crop.beds)
   }
 
+  // And every duck goes the way that it chooses from what's in its sight.
+  claim every index, duck in @out {
+    has_gone_its_own_way(old @out, index, duck, Surroundings {
+      hillside,
+      flag,
+      supper,
+      weeds_before: old crop.weeds,
+      weeds_after: crop.weeds,
+    })
+  }
+
+  claim has_no_new_weeds(old crop.weeds, crop.weeds)
+
   // The ducks all choose from the same moment, so that their order gives none an advantage.
   everyone = @out.map(duck => Neighbor { at: duck.at, velocity: duck.velocity })
   for index, edit duck in @out {
@@ -94,11 +116,53 @@ pub fn Flock.forage(
     invariant every done in 0..index { has_forgotten_nothing(old @out[done], @out[done]) }
     invariant every done in 0..index { has_noticed_all(old @out[done], @out[done], crop.beds) }
     invariant every done in 0..index { has_noticed_only(old @out[done], @out[done], old crop.beds) }
+    invariant has_no_new_weeds(old crop.weeds, crop.weeds)
+    invariant every done in 0..index {
+      has_gone_its_own_way(old @out, done, @out[done], Surroundings {
+        hillside,
+        flag,
+        supper,
+        weeds_before: old crop.weeds,
+        weeds_after: crop.weeds,
+      })
+    }
 
     others = everyone[..index] + everyone[index + 1..]
     duck.look_for_snails(crop.beds)
     duck.feed(edit crop, tick)
     duck.swim(choose_way(duck, senses_at(duck.at, flag, others, crop.weeds, supper)), hillside)
+  }
+}
+
+// All that's on the hillside in one tick, besides the ducks. Some weeds are eaten during it.
+pub spec data Surroundings {
+  hillside: Hillside,
+  flag: Flag,
+  supper: Vector?,
+  weeds_before: [Weed],
+  weeds_after: [Weed],
+}
+
+// Whether `after` is what becomes of one of these ducks when it swims from where it was, the way
+// that it chooses from its own memory and all that's in its sight.
+pub spec fn has_gone_its_own_way(
+  ducks: [Duck],
+  index: Int,
+  after: Duck,
+  around: Surroundings,
+) -> Bool {
+  before = ducks.get(index) else return false
+  everyone = ducks.map(duck => Neighbor { at: duck.at, velocity: duck.velocity })
+  others = everyone[..index] + everyone[index + 1..]
+  any fed: Duck {
+    any senses: Senses {
+      identical(fed.at, before.at)
+        and identical(fed.velocity, before.velocity)
+        and senses.is_view_from(before.at, around.flag, others, around.supper)
+        and senses.sees_only_weeds_among(before.at, around.weeds_before)
+        and senses.misses_no_weed_among(before.at, around.weeds_after)
+        and identical(after, fed.swimming(choose_way(fed, senses), around.hillside))
+    }
   }
 }
 

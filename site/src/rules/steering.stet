@@ -23,6 +23,33 @@ pub data Senses {
   supper: Vector? = none,
 }
 
+// Whether these senses hold the flag, the other ducks and the grain just when they're in sight.
+pub spec fn Senses.is_view_from(
+  self,
+  eye: Vector,
+  flag: Flag,
+  others: [Neighbor],
+  supper: Vector?,
+) -> Bool {
+  is_supper_near = supper is some(at) and eye.is_within(150.0, at)
+  (if eye.is_within(320.0, flag.at) { identical(@flag, some(flag)) } else { @flag is none })
+    and identical(@neighbors, others.filter(other => eye.is_within(90.0, other.at)))
+    and (if is_supper_near { identical(@supper, supper) } else { @supper is none })
+}
+
+pub spec fn Senses.sees_only_weeds_among(self, eye: Vector, weeds: [Weed]) -> Bool {
+  at = @weed else return true
+  any weed in weeds { is_weed_in_sight(eye, weed) and identical(weed.at, at) }
+}
+
+pub spec fn Senses.misses_no_weed_among(self, eye: Vector, weeds: [Weed]) -> Bool {
+  @weed is not none or every weed in weeds { not is_weed_in_sight(eye, weed) }
+}
+
+spec fn is_weed_in_sight(eye: Vector, weed: Weed) -> Bool {
+  weed.eaten_at is none and eye.is_within(46.0, weed.at)
+}
+
 // What a duck at `eye` can see, out of all that's on the hillside.
 pub fn senses_at(
   eye: Vector,
@@ -35,6 +62,8 @@ pub fn senses_at(
   claim every neighbor in result.neighbors { eye.is_within(neighbor_sight, neighbor.at) }
   claim if result.weed is some(at) { eye.is_within(weed_sight, at) }
   claim if result.supper is some(at) { eye.is_within(supper_sight, at) }
+  claim result.is_view_from(eye, flag, others, supper)
+  claim result.sees_only_weeds_among(eye, weeds) and result.misses_no_weed_among(eye, weeds)
 
   near_weeds = weeds.filter(weed => weed.is_growing() and eye.is_within(weed_sight, weed.at))
   Senses {

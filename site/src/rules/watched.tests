@@ -1,6 +1,7 @@
 // Whole days, played well and badly, and watched by someone who knows only the README. The watchers
 // have their own numbers and measure their own distances, so they share no mistake with the rules.
 import ./day { Controls, Day }
+import ./duck { Temper }
 import ./hills { Hill }
 import ./keeper { Direction }
 import ./old_hand
@@ -65,4 +66,49 @@ test "through any day, each duck remembers just the snails that it has been near
       expect duck.snail_spots.all(spot => may_know.has((duck.number, spot)))
     }
   })
+}
+
+test "on every hillside, shy ducks bunch up through the day, and every temper weeds" {
+  var day = Day(each(Hill.steps, Hill.heron, Hill.clouds))
+  for temper in Temper.all {
+    expect day.flock.home.count(duck => duck.temper == temper) * 3 == day.flock.size
+  }
+
+  // For each temper, this adds up how far its ducks are from their nearest neighbors.
+  var gaps = [0.0; 3]
+  while day.phase() == :daylight {
+    old_hand.work(edit day)
+    if not day.flock.home.is_empty() { continue }
+    for duck in day.flock.out {
+      others = day.flock.out.filter(other => other.number != duck.number)
+      gaps[Int(duck.temper)] += others.map(other => distance(duck.at, other.at)).min() else 0.0
+    }
+  }
+
+  expect gaps[Int(Temper.bold)] > gaps[Int(Temper.steady)] > gaps[Int(Temper.shy)]
+
+  // A weed is put down to the duck that takes its last bite, so an unlucky one may have none.
+  eaten = day.crop.weeds.count(weed => not weed.is_growing())
+  shares = Temper.all.map(
+    temper => day.flock.out.filter(duck => duck.temper == temper).sum(duck => duck.weeds_eaten)
+  )
+  expect shares.sum() == eaten and shares.all(share => share * 10 > eaten)
+}
+
+test "on every hillside, bold ducks push to the front of a flock that's led along a terrace" {
+  var day = Day(each(Hill.steps, Hill.heron, Hill.clouds))
+  var aim = day.hillside.pond().water().at(0.5, 0.5)
+  for _ in 0..600 { day.advance(Controls { aim }) }
+  for _ in 0..360 {
+    aim.x += 0.9
+    day.advance(Controls { aim, walk: if F64(day.keeper.spot.x) < aim.x { [:right] } else { [] } })
+  }
+
+  [bold, steady, shy] = [Temper.bold, Temper.steady, Temper.shy].map(temper => {
+    ducks = day.flock.out.filter(duck => duck.temper == temper)
+    ducks.sum(duck => duck.at.x) / F64(ducks.size)
+  }) else panic("there are three tempers")
+
+  // A duck is about 25 long.
+  expect bold > steady > shy and bold > shy + 25.0
 }
