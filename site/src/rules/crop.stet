@@ -39,6 +39,8 @@ pub data Crop { rice: List<Rice> = [], weeds: List<Weed> = [], beds: List<SnailB
 
 // A hillside is sown the same way every day, so that one day's work can be compared with another's.
 pub fn Crop.new(hillside: Hillside) -> Crop {
+  claim every rice in result.rice { rice.patch == Patch() }
+
   var crop = Crop {}, rng = random.new(hillside.plots.size)
   for terrace in hillside.terraces() {
     water = terrace.water()
@@ -86,11 +88,28 @@ fn thickets(water: Area, edit rng: Rng) -> List<Weed> {
 
 // How many of these ducks are on the patch.
 pub fn Rice.ducks_on(self, ducks: [Vector]) -> Size {
+  claim result == ducks.count(duck => duck.is_within(33.0, @at))
+
   ducks.count(duck => duck.is_within(patch_radius, @at))
+}
+
+// Where the ducks that were out stood at one tick.
+pub data Footing { ducks: List<Vector> }
+
+// How many ducks were on the patch at each tick, given where they all were.
+pub spec fn Rice.crowds_along(self, trail: [Footing]) -> [Int] {
+  claim every ducks in result { 0 <= ducks <= Int.max_value() }
+
+  trail.map(footing => Int(@ducks_on(footing.ducks)))
 }
 
 // The rice lives through one tick, with ducks at these places.
 pub fn Crop.bear(edit self, ducks: [Vector]) {
+  claim identical(self, Crop { ..old self, rice: @rice }) and @rice.size == old @rice.size
+  claim every index, before in old @rice {
+    identical(@rice[index], Rice { ..before, patch: before.patch.enduring(before.ducks_on(ducks)) })
+  }
+
   for edit rice in @rice { rice.patch.endure(rice.ducks_on(ducks)) }
 }
 

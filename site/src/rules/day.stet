@@ -1,12 +1,12 @@
 // One day on a hillside, from the opening of the gate until dark.
-import ./crop { Crop, beds_at }
+import ./crop { Crop, Footing, beds_at }
 import ./duck { Duck, has_forgotten_nothing, has_noticed_all, has_noticed_only, is_of_one_mind }
 import ./flag { Flag }
 import ./flock { Flock, Surroundings, has_gone_its_own_way }
 import ./hills { Hill }
 import ./hillside { Hillside }
 import ./keeper { Direction, Keeper }
-import ./rice { crowd_size }
+import ./rice { crowd_size, crowded_under_warning, patch_after, warning_never_runs_fast }
 import ./vector { Vector }
 
 pub const ticks_per_second = 60
@@ -35,7 +35,13 @@ pub type Day {
   pub readonly tick: Int = 0,
   pub readonly sunset_at: Int,
   pub readonly last_counted_at: Int = 0,
+  // Where the ducks were as each tick began. Only proofs keep this.
+  trail: ProofOnly<List<Footing>> = proof_only([]),
 }
+  // Nothing but the ducks has touched the rice: each patch is a new one that has borne them since
+  // dawn, a tick at a time.
+  claim @trail.size == @tick
+  claim every rice in @crop.rice { rice.patch == patch_after(rice.crowds_along(@trail)) }
   claim @flock.home.size + @flock.out.size == @hill.ducks
   claim @hillside.is_bank(@keeper.spot)
 
@@ -74,6 +80,7 @@ pub fn Day.call_home(edit self) { @sunset_at = min(@sunset_at, @tick) }
 pub fn Day.advance(edit self, controls: Controls) {
   // Rice never grows back, and falls only where ducks are crowding it and its warning has run out.
   claim @crop.rice.size == old @crop.rice.size
+  claim every index, before in old @crop.rice { identical(@crop.rice[index].at, before.at) }
   claim every index, before in old @crop.rice {
     @crop.rice[index].patch.standing == before.patch.standing
       or (@crop.rice[index].patch.standing == before.patch.standing - 1
@@ -86,6 +93,17 @@ pub fn Day.advance(edit self, controls: Controls) {
     @crop.rice[index].patch.warned_ticks()
       <= before.patch.warned_ticks()
         + (if before.ducks_on(old @flock.places()) >= crowd_size { 1 } else { 0 })
+  }
+
+  // So a plant falls only after two seconds of real crowding, under a warning that never went off.
+  claim if old @phase() != :night {
+    identical(@trail, old @trail + [Footing { ducks: old @flock.places() }])
+  }
+
+  claim every index, before in old @crop.rice {
+    if @crop.rice[index].patch.standing < before.patch.standing {
+      crowded_under_warning(before.crowds_along(old @trail)) >= 120
+    }
   }
 
   // Every duck that's out remembers the snails in its sight, and goes the way that it chooses.
@@ -104,7 +122,14 @@ pub fn Day.advance(edit self, controls: Controls) {
 
   phase = @phase()
   if phase == :night { return }
+  prove every rice in @crop.rice {
+    rice.patch.warned_ticks() <= crowded_under_warning(rice.crowds_along(@trail))
+  } by {
+    warning_never_runs_fast(rice.crowds_along(@trail))
+  }
+
   @tick += 1
+  @trail = proof_only(@trail + [Footing { ducks: @flock.places() }])
   @crop.bear(@flock.places())
   @crop.let_snails_return(@tick)
   @move_keeper(controls)

@@ -57,7 +57,10 @@ test "ducks that aren't led home are still out at dark, and then nothing more ha
 
   at_dark = copy day
   day.play(Controls { walk: [:left] }, 1)
-  expect day == at_dark
+  expect (day.tick, day.sunset_at, day.last_counted_at)
+    == (at_dark.tick, at_dark.sunset_at, at_dark.last_counted_at)
+  expect (day.keeper, day.flag, day.flock, day.crop)
+    == (at_dark.keeper, at_dark.flag, at_dark.flock, at_dark.crop)
 }
 
 test "with no aim, the keeper carries the flag along" {

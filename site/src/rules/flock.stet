@@ -166,4 +166,8 @@ pub spec fn has_gone_its_own_way(
   }
 }
 
-pub fn Flock.places(self) -> List<Vector> { @out.map(duck => duck.at) }
+pub fn Flock.places(self) -> List<Vector> {
+  claim result.size == @out.size and every index, duck in @out { identical(result[index], duck.at) }
+
+  @out.map(duck => duck.at)
+}

@@ -27,7 +27,11 @@ pub fn Patch.new() -> Patch {
 }
 
 // Whether the patch shows its warning ring.
-pub fn Patch.is_warning(self) -> Bool { @strain > passing_ticks }
+pub fn Patch.is_warning(self) -> Bool {
+  claim result == (@warned_ticks() > 0)
+
+  @strain > passing_ticks
+}
 
 // How much of the warning has run, from 0 to `warning_ticks`.
 pub fn Patch.warned_ticks(self) -> Int { (@strain - passing_ticks).clamp(0, warning_ticks) }
@@ -53,34 +57,54 @@ pub fn Patch.endure(edit self, ducks: Int) {
 // Whatever ducks come and go, a plant falls only under a crowd that has already stood there for
 // two whole seconds, with the warning showing all the while.
 pub proof fn only_falls_after_a_warning(history: [Int], ducks: Int) {
-  claim if after(history + [ducks]).standing < after(history).standing {
+  claim if patch_after(history + [ducks]).standing < patch_after(history).standing {
     ducks >= 4 and crowded_under_warning(history) >= 120
   }
 
   warning_never_runs_fast(history)
 }
 
-proof fn warning_never_runs_fast(history: [Int]) {
-  claim after(history).warned_ticks() <= crowded_under_warning(history)
+// Nor is the rice safe from ducks: whatever went before, a crowd that stays for a little over three
+// seconds flattens a plant, if there's one left.
+pub proof fn a_crowd_flattens_rice(history: [Int], crowds: [Int]) {
+  require crowds.size >= 186 and every ducks in crowds { ducks >= 4 }
+
+  claim patch_after(history + crowds).standing < max(patch_after(history).standing, 1)
+
+  a_crowd_strains_rice(history, crowds)
+}
+
+proof fn a_crowd_strains_rice(history: [Int], crowds: [Int]) {
+  require every ducks in crowds { ducks >= 4 }
+
+  claim patch_after(history + crowds).standing <= patch_after(history).standing
+  claim patch_after(history + crowds).standing < max(patch_after(history).standing, 1)
+    or patch_after(history + crowds).strain >= crowds.size
+
+  if crowds.size > 0 { a_crowd_strains_rice(history, crowds[..crowds.size - 1]) }
+}
+
+pub proof fn warning_never_runs_fast(history: [Int]) {
+  claim patch_after(history).warned_ticks() <= crowded_under_warning(history)
 
   if history.size > 0 { warning_never_runs_fast(history[..history.size - 1]) }
 }
 
 // What's become of a new patch, given how many ducks were on it at each tick.
-spec fn after(history: [Int]) -> Patch {
+pub spec fn patch_after(history: [Int]) -> Patch {
   ducks = history.last() else return Patch()
-  after(history[..history.size - 1]).enduring(ducks)
+  patch_after(history[..history.size - 1]).enduring(ducks)
 }
 
-fn Patch.enduring(self, ducks: Int) -> Patch {
+pub fn Patch.enduring(self, ducks: Int) -> Patch {
   var patch = self
   patch.endure(ducks)
   patch
 }
 
 // How many ticks have had a crowd since the warning last came on.
-spec fn crowded_under_warning(history: [Int]) -> Int {
+pub spec fn crowded_under_warning(history: [Int]) -> Int {
   ducks = history.last() else return 0
-  if not after(history).is_warning() { return 0 }
+  if not patch_after(history).is_warning() { return 0 }
   crowded_under_warning(history[..history.size - 1]) + (if ducks >= 4 { 1 } else { 0 })
 }

@@ -68,6 +68,32 @@ test "through any day, each duck remembers just the snails that it has been near
   })
 }
 
+test "through any day, rice falls only after two seconds of warning, and does under a long crowd" (
+  hill: Hill,
+  plan: Plan,
+) {
+  set_time_limit(2m)
+
+  // For each patch, these count the ticks of crowding since its warning came on, and the ticks of
+  // crowding in a row since it last lost a plant.
+  var warned = Map<Int, Int>(), unharmed = Map<Int, Int>()
+  play_out(hill, plan, (before, after) => {
+    if after.tick == before.tick { return }
+    for index, rice in after.crop.rice {
+      is_crowded = before.flock.out.count(duck => distance(duck.at, rice.at) <= 33.0) >= 4
+      lost = before.crop.rice[index].patch.standing - rice.patch.standing
+      edit ticks_warned = warned.get_or_insert(index, 0)
+      if lost != 0 { expect lost == 1 and is_crowded and ticks_warned >= 120 }
+      if is_crowded { ticks_warned += 1 }
+      if not rice.patch.is_warning() { ticks_warned = 0 }
+
+      edit ticks_unharmed = unharmed.get_or_insert(index, 0)
+      ticks_unharmed = if is_crowded and lost == 0 { ticks_unharmed + 1 } else { 0 }
+      expect ticks_unharmed < 186 or rice.patch.standing == 0
+    }
+  })
+}
+
 test "on every hillside, shy ducks bunch up through the day, and every temper weeds" {
   var day = Day(each(Hill.steps, Hill.heron, Hill.clouds))
   for temper in Temper.all {
