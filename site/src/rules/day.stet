@@ -44,6 +44,9 @@ pub type Day {
   claim every rice in @crop.rice { rice.patch == patch_after(rice.crowds_along(@trail)) }
   claim @flock.home.size + @flock.out.size == @hill.ducks
   claim @hillside.is_bank(@keeper.spot)
+  // The sun sets on time or early, and no day goes on for more than 30 seconds after it.
+  claim 0 <= @sunset_at <= @hill.daylight_seconds * 60
+  claim 0 <= @last_counted_at <= @tick <= @sunset_at + 30 * 60
 
 pub fn Day.new(hill: Hill) -> Day {
   claim result.flock.out.is_empty()
@@ -62,6 +65,11 @@ pub fn Day.new(hill: Hill) -> Day {
 }
 
 pub fn Day.phase(self) -> Phase {
+  claim (result == :daylight) == (@tick < @sunset_at)
+
+  // A duck that's still out always has the whole 30 seconds to get home.
+  claim if not @flock.out.is_empty() { (result == :night) == (@tick == @sunset_at + 30 * 60) }
+
   if @tick < @sunset_at { return :daylight }
   is_all_home = @flock.out.is_empty() and @tick >= @last_counted_at + lingering_ticks
   if is_all_home or @tick >= @sunset_at + dusk_ticks { :night } else { :dusk }
@@ -74,7 +82,11 @@ pub fn Day.seconds_left(self) -> Int {
 }
 
 // Brings the sunset forward, for a keeper who has finished early.
-pub fn Day.call_home(edit self) { @sunset_at = min(@sunset_at, @tick) }
+pub fn Day.call_home(edit self) {
+  claim identical(self, Day { ..old self, sunset_at: @sunset_at }) and @phase() != :daylight
+
+  @sunset_at = min(@sunset_at, @tick)
+}
 
 // Moves the day on by one tick.
 pub fn Day.advance(edit self, controls: Controls) {
@@ -118,7 +130,13 @@ pub fn Day.advance(edit self, controls: Controls) {
     any before in old (@flock.home + @flock.out) { is_of_one_mind(before, duck) }
   }
 
-  claim if old @phase() == :night { identical(self, old self) }
+  // Ducks only go out by day, and only come home at dusk, by way of the gate.
+  claim if old @phase() == :daylight { @flock.home.size <= old @flock.home.size }
+  claim if old @phase() == :dusk {
+    is_count_at_gate(old @flock, @flock, @hillside.gate(), @tick)
+  }
+
+  claim if old @phase() == :night { identical(self, old self) } else { @tick == old @tick + 1 }
 
   phase = @phase()
   if phase == :night { return }
@@ -157,7 +175,24 @@ spec fn have_foraged(ducks: [Duck], before: Day, after: Day) -> Bool {
   }
 }
 
+// Whether the ducks at home are those that were, in order, and then one more just if the gate was
+// ready for it and it was there.
+spec fn is_count_at_gate(before: Flock, after: Flock, gate: Vector, tick: Int) -> Bool {
+  at_gate = before.out.filter(duck => duck.at.is_within(20.0, gate))
+  is_one_due = tick % 14 == 0 and not at_gate.is_empty()
+  after.home.size == before.home.size + (if is_one_due { 1 } else { 0 })
+    and every place, duck in after.home {
+      if place < before.home.size {
+        duck.number == before.home[place].number
+      } else {
+        any same in at_gate { identical(same, duck) }
+      }
+    }
+}
+
 fn Day.move_keeper(edit self, controls: Controls) {
+  claim identical(self, Day { ..old self, keeper: @keeper, flag: @flag })
+
   carried = @flag.at - @keeper.spot.vector()
   for _ in 0..steps_per_tick { @keeper.step(@hillside, controls.walk) }
   hands = @keeper.spot.vector()
@@ -167,6 +202,10 @@ fn Day.move_keeper(edit self, controls: Controls) {
 }
 
 fn Day.tend_gate(edit self, phase: Phase) {
+  claim if phase == :dusk {
+    is_count_at_gate(old @flock, @flock, @hillside.gate(), @tick)
+  }
+
   claim (old @flock).could_have_out(@flock.out)
   claim every duck in @flock.home {
     any before in old (@flock.home + @flock.out) { is_of_one_mind(before, duck) }

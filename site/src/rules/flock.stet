@@ -60,6 +60,12 @@ pub fn Flock.let_one_out(edit self, gate: Vector) {
 pub fn Flock.count_one_in(edit self, gate: Vector) -> Bool {
   claim result == (old @out).any(duck => duck.at.is_within(gate_reach, gate))
   claim @home.size == old @home.size + (if result { 1 } else { 0 })
+  claim identical(@home[..old @home.size], old @home)
+  claim if result {
+    any duck in old @out {
+      duck.at.is_within(20.0, gate) and identical(@home[@home.size - 1], duck)
+    }
+  }
 
   first = @out.find_where(duck => duck.at.is_within(gate_reach, gate)) else return false
   @home.push(@out.remove(first))
@@ -69,6 +75,9 @@ pub fn Flock.count_one_in(edit self, gate: Vector) -> Bool {
 // The ducks at home go to their perches, but while the flock is leaving, the next few make for the
 // water.
 pub fn Flock.move_in_yard(edit self, gate: Vector, is_leaving: Bool) {
+  claim identical(@out, old @out) and @home.size == old @home.size
+  claim every place, before in old @home { is_of_one_mind(before, @home[place]) }
+
   first_to_leave = if is_leaving { @home.size - 6 } else { @home.size }
   for place, edit duck in @home {
     duck.waddle_to(

@@ -49,3 +49,7 @@ test "shy ducks end up nearer to the middle of a resting flock than bold ones" {
 
   expect spreads[0] * 1.5 < spreads[1]
 }
+
+test "on every hillside, each duck in the roll call has a name of its own" (hill: Hill) {
+  expect Set.of(Flock(hill.ducks, gate).home.map(duck => duck.name())).size == hill.ducks
+}

@@ -15,6 +15,7 @@ pub data Share { part: Int, whole: Int } where 0 <= part <= whole
 // This rounds down, so 100% means every one.
 pub fn Share.percent(self) -> Percent {
   claim (result == 100) == (@part == @whole)
+  claim if @whole > 0 { result * @whole <= @part * 100 < (result + 1) * @whole }
 
   if @whole == 0 { 100 } else { @part * 100 / @whole }
 }

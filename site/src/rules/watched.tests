@@ -94,6 +94,17 @@ test "through any day, rice falls only after two seconds of warning, and does un
   })
 }
 
+test "through any day, the flag stays on its pole, and the ducks inside the outer banks" (
+  hill: Hill,
+  plan: Plan,
+) {
+  set_time_limit(2m)
+  play_out(hill, plan, (_, after) => {
+    expect distance(after.flag.at, after.keeper.spot.vector()) < 200.001
+    expect after.flock.out.all(duck => after.hillside.plot_at(duck.at) is not none)
+  })
+}
+
 test "on every hillside, shy ducks bunch up through the day, and every temper weeds" {
   var day = Day(each(Hill.steps, Hill.heron, Hill.clouds))
   for temper in Temper.all {
