@@ -29,6 +29,14 @@ pub fn backdrop_for(camera: Camera, hillside: Hillside) -> HTMLCanvasElement {
 }
 
 pub fn paint(pen: Pen, view: Area, backdrop: HTMLCanvasElement, day: Day, aim: Vector?) {
+  // Whatever the hour, the picture has the warnings of the whole crop, and no brush goes over them.
+  claim signs.paint_warnings called
+  claim before signs.paint_warnings(_, crop) { identical(crop, day.crop) }
+  claim before brush.fill() { not signs.paint_warnings returned _ }
+  claim before brush.fill_area() { not signs.paint_warnings returned _ }
+  claim before brush.stroke() { not signs.paint_warnings returned _ }
+  claim before brush.write() { not signs.paint_warnings returned _ }
+
   seconds = F64(day.tick) / F64(ticks_per_second)
   hour = hour_of(day)
   frame(pen, view)
@@ -47,7 +55,7 @@ pub fn paint(pen: Pen, view: Area, backdrop: HTMLCanvasElement, day: Day, aim: V
   herder.paint_pole(pen, day.keeper, day.flag, F64(day.tick))
 
   // The warnings come last, so that nothing can hide one.
-  for rice in day.crop.rice { signs.paint_warning(pen, rice) }
+  signs.paint_warnings(pen, day.crop)
 }
 
 // The ducks lower down the hill are nearer, and so are painted last.

@@ -1,7 +1,7 @@
 // What the picture tells the player. It's painted after the evening light, and so never dims.
 import browser
 import math { pi, tau }
-import ../rules/crop { Rice, patch_radius }
+import ../rules/crop { Crop, Rice, patch_radius }
 import ../rules/day { Day }
 import ../rules/flag { pole_reach }
 import ../rules/rice { warning_ticks }
@@ -13,14 +13,39 @@ const amber = "#ffc400"
 const red = "#ff3020"
 const ink = "#33291f"
 
+pub fn paint_warnings(pen: Pen, crop: Crop) {
+  // Every patch that's warning gets its ring, wherever it is, and there are no other rings.
+  claim every rice in crop.rice {
+    if rice.patch.is_warning() {
+      any paint_ring(_, place, share) returned _ { is_ring_of(rice, place, share) }
+    }
+  }
+
+  claim before paint_ring(_, place, share) {
+    any rice in crop.rice { is_ring_of(rice, place, share) }
+  }
+
+  for rice in crop.rice {
+    if not rice.patch.is_warning() { continue }
+    paint_ring(pen, rice.at, F64(rice.patch.warned_ticks()) / F64(warning_ticks))
+  }
+}
+
+// Whether a ring at this place, and this full, shows the patch's warning. It's full just when the
+// two seconds are over, and no plant falls before then.
+spec fn is_ring_of(rice: Rice, place: Vector, share: F64) -> Bool {
+  rice.patch.is_warning()
+    and identical(place, rice.at)
+    and share == F64(rice.patch.warned_ticks()) / 120.0
+    and (share == 1.0) == rice.patch.is_warning_over()
+}
+
 // A ring fills like a clock while the warning runs, and turns red before the first plant falls.
-pub fn paint_warning(pen: Pen, rice: Rice) {
-  if not rice.patch.is_warning() { return }
-  share = F64(rice.patch.warned_ticks()) / F64(warning_ticks)
+fn paint_ring(pen: Pen, place: Vector, share: F64) {
   color = if share < 0.7 { amber } else { red }
-  at_place(pen, rice.at, () => {
+  at_place(pen, place, () => {
     trace_oval(pen, 0.0, 0.0, patch_radius, patch_radius)
-    if rice.patch.is_warning_over() { fill(pen, "rgb(255 48 32 / 0.25)") }
+    if share >= 1.0 { fill(pen, "rgb(255 48 32 / 0.25)") }
     stroke(pen, "rgb(51 41 31 / 0.55)", 6.0)
     stroke(pen, "#fff6dc", 2.0)
     pen.begin_path()

@@ -1,0 +1,89 @@
+import test_tabs { BrowserTab }
+import ../playing { canvas }
+import ../rules/hills { Hill }
+import ../rules/hillside { Plot }
+import ../rules/tally { crop_in }
+import ../twin { Twin }
+import ./camera { bend }
+
+with test_tabs
+
+type Paint = amber | red | other
+
+fn paint_at(tab: BrowserTab, point: Vector) -> Paint {
+  color = tab.color_at(canvas, point.x, point.y)
+  match (color.r, color.g, color.b) {
+    (255, 196, 0) => :amber
+    (255, 48, 32) => :red
+    else => :other
+  }
+}
+
+// Checks a patch's ring at twelve places round the clock, and returns how many of them are filled.
+// It leaves out those that a neighbor's ring overlaps, and the very tip of the filled part.
+fn read_ring(tab: BrowserTab, rice: Rice, crop: Crop) -> Int {
+  share = F64(rice.patch.warned_ticks()) / 120.0
+  paint: Paint = if share < 0.7 { :amber } else { :red }
+  rivals = crop.rice.filter(other => other.at != rice.at and other.patch.is_warning())
+  var filled = 0
+  for hour in 0..12 {
+    turn = (F64(hour) + 0.75) / 12.5
+    point = bend(rice.at) + Vector { x: (turn * tau).sin(), y: -(turn * tau).cos() } * 33.0
+    if (turn - share).abs() < 0.025 or rivals.any(other => bend(other.at).is_within(44.0, point)) {
+      continue
+    }
+
+    expect (rice.at, hour, paint_at(tab, point))
+      == (rice.at, hour, if turn < share { paint } else { :other })
+    if turn < share { filled += 1 }
+  }
+
+  // Even a ring that has only just appeared has its badge.
+  badge = bend(rice.at) - Vector { y: 40.0 }
+  if not rivals.any(other => bend(other.at).is_within(44.0, badge)) {
+    expect (rice.at, paint_at(tab, badge)) == (rice.at, if share > 0.0 { paint } else { :other })
+  }
+
+  filled
+}
+
+// Holds the flag over a terrace, and reads the rings once one of them there has run for each of
+// these many ticks.
+fn watch_rings_fill(edit twin: Twin, terrace: Plot, stages: [Int]) {
+  twin.lead_to(terrace.water().at(0.5, 0.5))
+  for stage in stages {
+    twin.play_until(
+      day => crop_in(terrace, day.crop).rice.any(rice => rice.patch.warned_ticks() >= stage)
+    )
+    tab = twin.look()
+    var filled = 0
+    for rice in twin.day.crop.rice {
+      if rice.patch.is_warning() or terrace.covers(rice.at) {
+        filled += read_ring(tab, rice, twin.day.crop)
+      }
+    }
+
+    if stage == 120 { expect filled >= 6 }
+  }
+}
+
+// The terraces in an order that the keeper can walk, from the pond.
+table way_round(hill: Hill) -> List<Int> {
+  :steps  => [3, 2, 0, 1]
+  :heron  => [5, 4, 2, 0, 1, 3]
+  :clouds => [7, 8, 6, 4, 3, 1, 0, 2, 5]
+}
+
+test "on every terrace, by day and at dusk, a ring fills as its warning runs" {
+  set_time_limit(4m)
+  hill = each(Hill.steps, Hill.heron, Hill.clouds)
+  terraces = hill.hillside().terraces()
+  expect way_round(hill).sorted() == List.filled_by(terraces.size, index => index)
+  var twin = Twin(hill)
+  twin.play_for(8)
+  for step, index in way_round(hill) {
+    // The last two terraces are crowded after sunset.
+    if step == terraces.size - 2 { twin.call_home() }
+    watch_rings_fill(edit twin, terraces[index], [1, 60, 120])
+  }
+}

@@ -1,0 +1,85 @@
+// A game in a tab, and the same day played beside it by the rules alone. The twin knows where every
+// duck and warning is, so a test can look for each of them in the picture.
+import test_tabs { BrowserTab, wait }
+import ./art/camera { Camera, bend, unbend }
+import ./playing { canvas, open_menu, reading }
+import ./rules/day { Controls, Day }
+import ./rules/hills { Hill }
+import ./rules/route { walk_toward }
+import ./rules/vector { Vector }
+
+// The tab draws four frames a second.
+const ticks_per_frame = 15
+
+// Each step in Chromium is slow, so the tab lags behind until there's something to do or to see.
+pub type Twin {
+  pub readonly day: Day,
+  tab: BrowserTab,
+  frames_behind: Int = 0,
+  aim: Vector? = none,
+}
+
+pub fn Twin.new(hill: Hill) -> Twin {
+  tab = open_menu(has_touch: true)
+  tab.click(hill.title)
+  wait(250ms)
+  tab.click("Open the gate")
+  Twin { tab, day: Day(hill) }
+}
+
+// The tab, once it has caught up. Its bar has the twin's figures, unless the two have drifted apart.
+pub fn Twin.look(edit self) -> BrowserTab {
+  if @frames_behind > 0 { wait(250ms * @frames_behind) }
+  @frames_behind = 0
+  if @day.phase() == :night { return @tab }
+
+  (crop, flock) = (@day.crop, @day.flock)
+  eaten = crop.weeds.count(weed => weed.eaten_at is not none)
+  standing = crop.rice.sum(rice => Int(rice.patch.standing))
+  expect reading(@tab, "ducks") == "{flock.out.size} out, {flock.home.size} home"
+  expect reading(@tab, "weeds") == "{eaten * 100 / crop.weeds.size}%"
+  expect reading(@tab, "rice") == "{standing * 25 / crop.rice.size}%"
+  @tab
+}
+
+// Touches a whole pixel, so that both days get exactly the same aim, and then leads the flock there.
+// The finger is lifted every other second, to give the ducks time to follow the keeper.
+pub fn Twin.lead_to(edit self, place: Vector) {
+  (x, y) = (bend(place).x.round(), bend(place).y.round())
+  goal = unbend(Camera(1280, 800, 1.0).view().at(x / 1280.0, y / 800.0))
+  loop {
+    @look().finger_down(canvas, x, y)
+    @aim = goal
+    for _ in 0..4 * ticks_per_frame {
+      @day.advance(Controls { walk: walk_toward(@day.hillside, @day.keeper.spot, goal), aim: goal })
+    }
+
+    @frames_behind += 4
+    @look().finger_up()
+    if walk_toward(@day.hillside, @day.keeper.spot, goal).is_empty() { return }
+    expect @day.phase() != :night
+    @play_for(1)
+  }
+}
+
+pub fn Twin.call_home(edit self) {
+  @look().press("h")
+  @day.call_home()
+}
+
+pub fn Twin.play_for(edit self, seconds: Int) {
+  for _ in 0..seconds * 4 { @play_frame() }
+}
+
+// Lets the day go on to the first frame in which the condition holds, which has to be before dark.
+pub fn Twin.play_until(edit self, condition: fn(Day) -> Bool) {
+  while not condition(@day) {
+    expect @day.phase() != :night
+    @play_frame()
+  }
+}
+
+fn Twin.play_frame(edit self) {
+  for _ in 0..ticks_per_frame { @day.advance(Controls { aim: @aim }) }
+  @frames_behind += 1
+}
