@@ -27,7 +27,8 @@ pub fn Twin.new(hill: Hill) -> Twin {
   Twin { tab, day: Day(hill) }
 }
 
-// The tab, once it has caught up. Its bar has the twin's figures, unless the two have drifted apart.
+// The tab, once it has caught up. Its bar has the twin's figures, unless the two have drifted
+// apart.
 pub fn Twin.look(edit self) -> BrowserTab {
   if @frames_behind > 0 { wait(250ms * @frames_behind) }
   @frames_behind = 0
@@ -42,8 +43,8 @@ pub fn Twin.look(edit self) -> BrowserTab {
   @tab
 }
 
-// Touches a whole pixel, so that both days get exactly the same aim, and then leads the flock there.
-// The finger is lifted every other second, to give the ducks time to follow the keeper.
+// Touches a whole pixel, so that both days get exactly the same aim, and then leads the flock
+// there. The finger is lifted every other second, to give the ducks time to follow the keeper.
 pub fn Twin.lead_to(edit self, place: Vector) {
   (x, y) = (bend(place).x.round(), bend(place).y.round())
   goal = unbend(Camera(1280, 800, 1.0).view().at(x / 1280.0, y / 800.0))

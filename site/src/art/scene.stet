@@ -37,6 +37,10 @@ pub fn paint(pen: Pen, view: Area, backdrop: HTMLCanvasElement, day: Day, aim: V
   claim before brush.stroke() { not signs.paint_warnings returned _ }
   claim before brush.write() { not signs.paint_warnings returned _ }
 
+  // From sunset on, it has the board over the gate.
+  claim if day.phase() != :daylight { signs.paint_count called }
+  claim before signs.paint_count(_, counted) { identical(counted, day) }
+
   seconds = F64(day.tick) / F64(ticks_per_second)
   hour = hour_of(day)
   frame(pen, view)

@@ -90,7 +90,13 @@ pub fn paint_homecoming(pen: Pen, day: Day) {
 }
 
 // The board jumps as each duck goes by.
-fn paint_count(pen: Pen, day: Day) {
+pub fn paint_count(pen: Pen, day: Day) {
+  // The board says how many of the starting flock are no longer out, and nothing else.
+  claim write called
+  claim before write(text: words) {
+    words == "{day.hill.ducks - day.flock.out.size} of {day.hill.ducks}"
+  }
+
   jump = 1.0 + 0.25 * max(1.0 - F64(day.tick - day.last_counted_at) / 12.0, 0.0)
   pen.translate(-12, -72)
   pen.scale(jump, jump)
