@@ -5,6 +5,7 @@ import ./art/snapshots { view_of }
 import ./playing { lead_into_the_rice, open_game, point_at, reading }
 import ./rules/hills { Hill }
 import ./rules/vector { Vector }
+import ./twin { Twin, way_round }
 
 with test_tabs
 
@@ -61,19 +62,20 @@ test "the roll call names each duck once, and its figures agree with the terrace
   ]
 }
 
-// How many of these places in a picture of Long Terrace have a color that's wanted.
-fn count_in(
-  tab: BrowserTab,
-  label: Str,
-  places: [Vector],
-  is_wanted: fn(TestColor) -> Bool,
-) -> Int {
-  view = view_of(Hill.steps.hillside().plots[3])
-  zoom = tab.bounding_box(role(:img, label)).width / view.width()
-  places.count(place => {
+// The colors at these places in the picture of a terrace, either "before" or "after".
+fn colors_in(tab: BrowserTab, terrace: Plot, time: Str, places: [Vector]) -> List<TestColor> {
+  (picture, view) = (role(:img, "{terrace.name} {time}"), view_of(terrace))
+  zoom = tab.bounding_box(picture).width / view.width()
+  places.map(place => {
     point = (bend(place) - view.at(0.0, 0.0)) * zoom
-    is_wanted(tab.color_at(role(:img, label), point.x, point.y))
+    tab.color_at(picture, point.x, point.y)
   })
+}
+
+fn flowers_of(crop: Crop) -> List<Vector> { crop.weeds.map(weed => weed.at - Vector { y: 1.0 }) }
+
+fn roots_of(crop: Crop) -> List<Vector> {
+  crop.rice.flat_map(plant_places).map(place => place + Vector { x: -7.0, y: 3.0 })
 }
 
 fn is_purple(color: TestColor) -> Bool { color.b > color.g + 15 and color.r > color.g }
@@ -89,13 +91,65 @@ test "the pictures of a terrace show the weeds and the flattened rice that its f
   expect eaten > 0 and standing < 80
 
   hillside = Hill.steps.hillside()
-  sown = crop_in(hillside.plots[3], Crop(hillside))
-  flowers = sown.weeds.map(weed => weed.at - Vector { y: 1.0 })
-  roots = sown.rice.flat_map(plant_places).map(place => place + Vector { x: -7.0, y: 3.0 })
-  expect count_in(tab, "Long Terrace before", flowers, is_purple) == 36
-  expect count_in(tab, "Long Terrace after", flowers, is_purple) == 36 - eaten
-  expect count_in(tab, "Long Terrace before", roots, is_straw) == 0
-  expect count_in(tab, "Long Terrace after", roots, is_straw) == 80 - standing
+  terrace = hillside.plots[3]
+  sown = crop_in(terrace, Crop(hillside))
+  expect colors_in(tab, terrace, "before", flowers_of(sown)).count(is_purple) == 36
+  expect colors_in(tab, terrace, "after", flowers_of(sown)).count(is_purple) == 36 - eaten
+  expect colors_in(tab, terrace, "before", roots_of(sown)).count(is_straw) == 0
+  expect colors_in(tab, terrace, "after", roots_of(sown)).count(is_straw) == 80 - standing
+}
+
+// Lets the flock linger on every terrace, and then gets only some of it home.
+fn spoil_every_terrace(hill: Hill) -> Twin {
+  var twin = Twin(hill)
+  twin.play_for(8)
+  for index in way_round(hill) {
+    terrace = hill.hillside().plots[index]
+    twin.lead_to(terrace.water().at(0.5, 0.5))
+    twin.play_until(day => crop_in(terrace, day.crop).rice.any(rice => rice.patch.standing < 4))
+  }
+
+  twin.call_home()
+  twin.play_for(22)
+  twin.lead_to(hill.hillside().gate())
+  twin.play_until(day => day.phase() == :night)
+  twin
+}
+
+test "the report has the very ducks that came home, and every terrace as it was and as it is" {
+  set_time_limit(4m)
+  var twin = spoil_every_terrace(each(Hill.steps, Hill.clouds))
+  (tab, day) = (twin.look(), twin.day)
+  expect not day.flock.home.is_empty() and not day.flock.out.is_empty()
+  for (id, ducks) in [("home", day.flock.home), ("out", day.flock.out)] {
+    expect tab.texts(css("#{id} b")) == ducks.map(duck => "{duck.name()}")
+    expect tab.texts(css("#{id} small")).map(text => numbers_in(text)[0])
+      == ducks.map(duck => duck.weeds_eaten)
+  }
+
+  rows = tab.texts(css(".terrace p")).map(numbers_in)
+  expect tab.texts(css(".terrace h2")) == day.hillside.terraces().map(terrace => terrace.name)
+  for index, terrace in day.hillside.terraces() {
+    crop = crop_in(terrace, day.crop)
+    eaten = crop.weeds.count(weed => weed.eaten_at is not none)
+    standing = crop.rice.sum(rice => Int(rice.patch.standing))
+    expect rows[index] == [eaten, crop.weeds.size, standing, crop.rice.size * 4, crop.beds[0].eaten]
+
+    // The snails' bed is painted over whatever grows there.
+    bed = crop.beds[0].spot.vector()
+    shown = Crop {
+      rice: crop.rice.filter(rice => not rice.at.is_within(40.0, bed)),
+      weeds: crop.weeds.filter(weed => not weed.at.is_within(22.0, bed)),
+    }
+
+    growing = shown.weeds.map(weed => weed.eaten_at is none)
+    flattened =
+      shown.rice.flat_map(rice => List.filled_by(4, plant => plant < 4 - rice.patch.standing))
+    expect colors_in(tab, terrace, "before", flowers_of(shown)).all(is_purple)
+    expect colors_in(tab, terrace, "after", flowers_of(shown)).map(is_purple) == growing
+    expect not colors_in(tab, terrace, "before", roots_of(shown)).any(is_straw)
+    expect colors_in(tab, terrace, "after", roots_of(shown)).map(is_straw) == flattened
+  }
 }
 
 test "the report leads to a fresh day, to the next hillside or to the menu" {

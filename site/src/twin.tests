@@ -84,3 +84,10 @@ fn Twin.play_frame(edit self) {
   for _ in 0..ticks_per_frame { @day.advance(Controls { aim: @aim }) }
   @frames_behind += 1
 }
+
+// The terraces in an order that the keeper can walk, from the pond.
+pub table way_round(hill: Hill) -> List<Int> {
+  :steps  => [3, 2, 0, 1]
+  :heron  => [5, 4, 2, 0, 1, 3]
+  :clouds => [7, 8, 6, 4, 3, 1, 0, 2, 5]
+}

@@ -37,6 +37,8 @@ pub fn paint(pen: Pen, view: Area, backdrop: HTMLCanvasElement, day: Day, aim: V
   claim before brush.stroke() { not signs.paint_warnings returned _ }
   claim before brush.write() { not signs.paint_warnings returned _ }
 
+  claim paint_flock called
+
   // From sunset on, it has the board over the gate.
   claim if day.phase() != :daylight { signs.paint_count called }
   claim before signs.paint_count(_, counted) { identical(counted, day) }
@@ -64,6 +66,8 @@ pub fn paint(pen: Pen, view: Area, backdrop: HTMLCanvasElement, day: Day, aim: V
 
 // The ducks lower down the hill are nearer, and so are painted last.
 fn paint_flock(pen: Pen, day: Day) {
+  claim ducks.paint.calls.size == day.hill.ducks
+
   for duck in (day.flock.home + day.flock.out).sorted_by(duck => duck.at.y) {
     is_afloat = day.hillside.is_water(duck.at)
     at_place(pen, duck.at, () => ducks.paint(pen, duck, is_afloat, F64(day.tick)))

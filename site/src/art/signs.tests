@@ -3,7 +3,7 @@ import ../playing { canvas }
 import ../rules/hills { Hill }
 import ../rules/hillside { Plot }
 import ../rules/tally { crop_in }
-import ../twin { Twin }
+import ../twin { Twin, way_round }
 import ./camera { bend }
 
 with test_tabs
@@ -65,13 +65,6 @@ fn watch_rings_fill(edit twin: Twin, terrace: Plot, stages: [Int]) {
 
     if stage == 120 { expect filled >= 6 }
   }
-}
-
-// The terraces in an order that the keeper can walk, from the pond.
-table way_round(hill: Hill) -> List<Int> {
-  :steps  => [3, 2, 0, 1]
-  :heron  => [5, 4, 2, 0, 1, 3]
-  :clouds => [7, 8, 6, 4, 3, 1, 0, 2, 5]
 }
 
 test "on every terrace, by day and at dusk, a ring fills as its warning runs" {
