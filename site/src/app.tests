@@ -1,7 +1,8 @@
-import test_tabs { css, open_tab, wait }
+import test_tabs { BrowserTab, css, open_tab, wait }
 import ./art/camera { Camera, bend }
-import ./playing { open_menu }
+import ./playing { advice_shown, open_menu }
 import ./rules/day { Day }
+import ./rules/hills { Hill }
 
 with test_tabs
 
@@ -11,6 +12,33 @@ test "the canvas follows the window's size" {
   wait(100ms)
   expect tab.attribute(css("#stage"), "width") == "1800"
   expect tab.attribute(css("#stage"), "height") == "1000"
+}
+
+fn is_bar_clear_of_rings(tab: BrowserTab, width: Int, height: Int) -> Bool {
+  view = Camera(width, height, 1.0).view()
+  patches = Hill.all.flat_map(hill => Day(hill).crop.rice)
+  highest_patch = patches.map(rice => bend(rice.at).y).min() else panic("no rice")
+  highest_ring = (highest_patch - 42.0 - view.top) * F64(height) / view.height()
+  bar = tab.bounding_box(css(".hud"))
+  bar.y + bar.height < highest_ring
+}
+
+// These sizes are on each side of the style sheet's limits. The first advice is the longest.
+test "the bar is clear of the rings in narrow and short windows too" {
+  set_time_limit(2m)
+  tab = open_menu(has_touch: each(true, false))
+  tab.click("The Cloud Stairs")
+  tab.click("Open the gate")
+  for width in [320, 400, 480, 540, 541, 801, 860, 861] {
+    for height in [220, 260, 261, 320, 420, 421, 520, 521] {
+      if width < 400 and height < 421 { continue }
+      tab.resize(width, height)
+      expect (width, height, is_bar_clear_of_rings(tab, width, height)) == (width, height, true)
+      expect not tab.overflows_horizontally(css(".hud"))
+    }
+  }
+
+  expect advice_shown(tab).starts_with("Walk the banks")
 }
 
 test "on a phone or a laptop, everything fits, and the bar can't cover a warning" {
@@ -23,11 +51,7 @@ test "on a phone or a laptop, everything fits, and the bar can't cover a warning
   expect start.y + start.height <= F64(height) and not tab.overflows_horizontally(css(".menu"))
 
   tab.click("Open the gate")
-  view = Camera(width, height, 1.0).view()
-  highest_patch = Day(:clouds).crop.rice.map(rice => bend(rice.at).y).min() else panic("no rice")
-  highest_ring = (highest_patch - 42.0 - view.top) * F64(height) / view.height()
-  bar = tab.bounding_box(css(".hud"))
-  expect bar.y + bar.height < highest_ring and not tab.overflows_horizontally(css(".hud"))
+  expect is_bar_clear_of_rings(tab, width, height) and not tab.overflows_horizontally(css(".hud"))
 
   tab.click("Call home")
   wait(3s)

@@ -104,7 +104,7 @@ p.urgent {
 }
 
 /* In a small window the sky is shallow, and the bar has to be too. */
-@media (max-width: 800px), (max-height: 520px) {
+@media (max-width: 860px), (max-height: 520px) {
   .hud {
     inset: 3px 4px auto;
     gap: 2px;
@@ -158,7 +158,14 @@ p.urgent {
   }
 }
 
-@media (max-width: 540px) {
+/* With no room for a second row, or hardly for one, the bar shrinks so as not to cover a warning. */
+@media (max-width: 540px) and (max-height: 420px), (max-height: 260px) {
+  .bar, p {
+    zoom: 0.78;
+  }
+}
+
+@media (max-width: 540px) and (min-height: 421px) {
   .bar {
     padding: 6px 8px 2px;
   }

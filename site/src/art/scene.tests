@@ -1,7 +1,6 @@
 import test_tabs { TestColor }
 import ../playing { color_over }
 import ../rules/duck { Temper }
-import ../rules/hills { Hill }
 import ../twin { Twin }
 
 with test_tabs

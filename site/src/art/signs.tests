@@ -10,8 +10,11 @@ with test_tabs
 
 type Paint = amber | red | other
 
-fn paint_at(tab: BrowserTab, point: Vector) -> Paint {
-  color = tab.color_at(canvas, point.x, point.y)
+// `point` is in the picture, which is 1280 by 800, and sits as large as it can in mid-window.
+fn paint_at(tab: BrowserTab, window: Vector, point: Vector) -> Paint {
+  zoom = min(window.x / 1280.0, window.y / 800.0)
+  pixel = window / 2.0 + (point - Vector { x: 640.0, y: 400.0 }) * zoom
+  color = tab.color_at(canvas, pixel.x, pixel.y)
   match (color.r, color.g, color.b) {
     (255, 196, 0) => :amber
     (255, 48, 32) => :red
@@ -22,6 +25,8 @@ fn paint_at(tab: BrowserTab, point: Vector) -> Paint {
 // Checks a patch's ring at twelve places round the clock, and returns how many of them are filled.
 // It leaves out those that a neighbor's ring overlaps, and the very tip of the filled part.
 fn read_ring(tab: BrowserTab, rice: Rice, crop: Crop) -> Int {
+  box = tab.bounding_box(canvas)
+  window = Vector { x: box.width, y: box.height }
   share = F64(rice.patch.warned_ticks()) / 120.0
   paint: Paint = if share < 0.7 { :amber } else { :red }
   rivals = crop.rice.filter(other => other.at != rice.at and other.patch.is_warning())
@@ -33,7 +38,7 @@ fn read_ring(tab: BrowserTab, rice: Rice, crop: Crop) -> Int {
       continue
     }
 
-    expect (rice.at, hour, paint_at(tab, point))
+    expect (rice.at, hour, paint_at(tab, window, point))
       == (rice.at, hour, if turn < share { paint } else { :other })
     if turn < share { filled += 1 }
   }
@@ -41,17 +46,17 @@ fn read_ring(tab: BrowserTab, rice: Rice, crop: Crop) -> Int {
   // Even a ring that has only just appeared has its badge.
   badge = bend(rice.at) - Vector { y: 40.0 }
   if not rivals.any(other => bend(other.at).is_within(44.0, badge)) {
-    expect (rice.at, paint_at(tab, badge)) == (rice.at, if share > 0.0 { paint } else { :other })
+    expect (rice.at, paint_at(tab, window, badge))
+      == (rice.at, if share > 0.0 { paint } else { :other })
   }
 
   filled
 }
 
-// Holds the flag over a terrace, and reads the rings once one of them there has run for each of
-// these many ticks.
-fn watch_rings_fill(edit twin: Twin, terrace: Plot, stages: [Int]) {
-  twin.lead_to(terrace.water().at(0.5, 0.5))
-  for stage in stages {
+// Reads the rings when one on this terrace has just appeared, when it's half full and when it's
+// full.
+fn watch_rings_fill(edit twin: Twin, terrace: Plot) {
+  for stage in [1, 60, 120] {
     twin.play_until(
       day => crop_in(terrace, day.crop).rice.any(rice => rice.patch.warned_ticks() >= stage)
     )
@@ -77,8 +82,19 @@ test "on every terrace, by day and at dusk, a ring fills as its warning runs" {
   for step, index in way_round(hill) {
     // The last two terraces are crowded after sunset.
     if step == terraces.size - 2 { twin.call_home() }
-    watch_rings_fill(edit twin, terraces[index], [1, 60, 120])
+    twin.lead_to(terraces[index].water().at(0.5, 0.5))
+    watch_rings_fill(edit twin, terraces[index])
   }
+}
+
+test "the rings are still over their patches when the window changes to a phone's" {
+  set_time_limit(2m)
+  var twin = Twin(:steps)
+  twin.play_for(8)
+  terrace = Hill.steps.hillside().plots[3]
+  twin.lead_to(terrace.water().at(0.5, 0.5))
+  twin.look().resize(844, 390, pixel_ratio: 3.0)
+  watch_rings_fill(edit twin, terrace)
 }
 
 // The ink on the board over the gate, as the number of dark pixels in each column from the first
