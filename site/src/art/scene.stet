@@ -37,7 +37,9 @@ pub fn paint(pen: Pen, view: Area, backdrop: HTMLCanvasElement, day: Day, aim: V
   claim before brush.stroke() { not signs.paint_warnings returned _ }
   claim before brush.write() { not signs.paint_warnings returned _ }
 
+  // It has the whole flock, both in the yard and out.
   claim paint_flock called
+  claim before paint_flock(_, shown) { identical(shown, day) }
 
   // From sunset on, it has the board over the gate.
   claim if day.phase() != :daylight { signs.paint_count called }
