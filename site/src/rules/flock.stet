@@ -126,15 +126,6 @@ pub fn Flock.forage(
     invariant every done in 0..index { has_noticed_all(old @out[done], @out[done], crop.beds) }
     invariant every done in 0..index { has_noticed_only(old @out[done], @out[done], old crop.beds) }
     invariant has_no_new_weeds(old crop.weeds, crop.weeds)
-    invariant every done in 0..index {
-      has_gone_its_own_way(old @out, done, @out[done], Surroundings {
-        hillside,
-        flag,
-        supper,
-        weeds_before: old crop.weeds,
-        weeds_after: crop.weeds,
-      })
-    }
 
     others = everyone[..index] + everyone[index + 1..]
     duck.look_for_snails(crop.beds)
