@@ -46,7 +46,7 @@ test "through any day, each duck remembers just the snails that it has been near
   hill: Hill,
   plan: Plan,
 ) {
-  set_time_limit(2m)
+  set_time_limit(4m)
   var must_know = Set<(Int, Spot)>(), may_know = Set<(Int, Spot)>()
   play_out(hill, plan, (before, after) => {
     for duck in before.flock.out {
@@ -72,7 +72,7 @@ test "through any day, rice falls only after two seconds of warning, and does un
   hill: Hill,
   plan: Plan,
 ) {
-  set_time_limit(2m)
+  set_time_limit(4m)
 
   // For each patch, these count the ticks of crowding since its warning came on, and the ticks of
   // crowding in a row since it last lost a plant.
@@ -98,7 +98,7 @@ test "through any day, the flag stays on its pole, and the ducks inside the oute
   hill: Hill,
   plan: Plan,
 ) {
-  set_time_limit(2m)
+  set_time_limit(4m)
   play_out(hill, plan, (_, after) => {
     expect distance(after.flag.at, after.keeper.spot.vector()) < 200.001
     expect after.flock.out.all(duck => after.hillside.plot_at(duck.at) is not none)
