@@ -53,8 +53,7 @@ fn read_ring(tab: BrowserTab, rice: Rice, crop: Crop) -> Int {
   filled
 }
 
-// Reads the rings when one on this terrace has just appeared, when it's half full and when it's
-// full.
+// Reads the rings as soon as one on this terrace is showing, is half full, and is full.
 fn watch_rings_fill(edit twin: Twin, terrace: Plot) {
   for stage in [1, 60, 120] {
     twin.play_until(
