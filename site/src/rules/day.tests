@@ -1,3 +1,5 @@
+import ./route { walk_toward }
+
 fn Day.play(edit self, controls: Controls, seconds: Int) {
   for _ in 0..seconds * ticks_per_second { @advance(controls) }
 }
@@ -34,6 +36,30 @@ test "a flock under a still flag flattens the rice, and flapping the flag saves 
   flapped.play(Controls { aim: over_long_terrace, is_flapping: true }, 3)
   day.play(Controls { aim: over_long_terrace }, 3)
   expect day.flattened() > 0 and flapped.flattened() == 0
+}
+
+// Ginger Terrace juts out past the pond, so ducks there press against its bank to get at the grain.
+test "flapping the flag saves the rice at dusk too, from ducks that can see the grain" {
+  var day = Day(:clouds)
+  corner = Vector { x: 150.0, y: 600.0 }
+  legs = [(Vector { x: 340.0, y: 690.0 }, 600), (Vector { x: 320.0, y: 550.0 }, 150), (corner, 150)]
+  for (aim, ticks) in legs {
+    for _ in 0..ticks {
+      day.advance(Controls { aim, walk: walk_toward(day.hillside, day.keeper.spot, aim) })
+    }
+  }
+
+  day.call_home()
+  while not day.crop.rice.any(rice => rice.patch.warned_ticks() >= 60) and day.phase() == :dusk {
+    day.advance(Controls { aim: corner })
+  }
+
+  crowded = day.crop.rice.max_by(rice => rice.patch.warned_ticks()) else panic("no rice")
+  expect crowded.at.is_within(150.0, day.hillside.gate())
+  var flapped = copy day
+  flapped.play(Controls { aim: crowded.at, is_flapping: true }, 3)
+  day.play(Controls { aim: crowded.at }, 3)
+  expect (day.flattened(), flapped.flattened()) == (4, 0)
 }
 
 test "a flock that's left idle in the rice huddles, and flattens it" {
