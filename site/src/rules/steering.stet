@@ -92,6 +92,21 @@ pub fn choose_way(duck: Duck, senses: Senses) -> Vector {
   flag_pull + pull_of_neighbors(duck, senses) + pull_of_food(duck, senses)
 }
 
+// Flapping is the player's answer to a warning, so no food may hold a duck against it. Near a
+// flapping flag, a duck goes just as one would that had never seen weeds, snails or grain.
+pub proof fn no_food_holds_a_frightened_duck(duck: Duck, senses: Senses, flag: Flag) {
+  require identical(senses.flag, some(flag))
+  require flag.is_flapping and duck.at.is_within(90.0, flag.at)
+
+  claim identical(
+    choose_way(duck, senses),
+    choose_way(Duck(duck.number, duck.temper, duck.at), Senses {
+      flag,
+      neighbors: senses.neighbors,
+    }),
+  )
+}
+
 // Bold ducks make for where the flag is going, and shy ones for where it has been.
 fn pull_of_flag(duck: Duck, flag: Flag) -> Vector {
   if flag.is_flapping { return Vector {} }
