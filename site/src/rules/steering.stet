@@ -80,12 +80,12 @@ pub fn flag_seen_from(eye: Vector, flag: Flag) -> Flag? {
 
 // The way that the duck wants to go. A length of 1 or more means as fast as it can.
 pub fn choose_way(duck: Duck, senses: Senses) -> Vector {
-  if senses.supper is some(grain) {
-    return (grain - duck.at).with_length(1.6) + elbow_room(duck, senses.neighbors) * 0.4
-  }
-
   if senses.flag is some(flag) and flag.is_flapping and duck.at.is_within(flap_range, flag.at) {
     return (duck.at - flag.at).with_length(3.0) + elbow_room(duck, senses.neighbors) * 2.0
+  }
+
+  if senses.supper is some(grain) {
+    return (grain - duck.at).with_length(1.6) + elbow_room(duck, senses.neighbors) * 0.4
   }
 
   flag_pull = senses.flag.map(flag => pull_of_flag(duck, flag)) else Vector {}
