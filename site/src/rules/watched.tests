@@ -141,6 +141,22 @@ test "on every hillside, bold ducks push to the front of a flock that's led alon
     day.advance(Controls { aim, walk: if F64(day.keeper.spot.x) < aim.x { [:right] } else { [] } })
   }
 
+  expect_bold_in_front(day)
+}
+
+// There's no aim until the pointer has moved, nor ever for a player who has only the keys.
+test "on every hillside, bold ducks push to the front when the flag is only carried along" {
+  var day = Day(each(Hill.steps, Hill.heron, Hill.clouds))
+  for _ in 0..600 { day.advance(Controls {}) }
+  for tick in 0..360 {
+    day.advance(Controls { walk: if tick % 10 < 3 { [:right] } else { [] } })
+  }
+
+  expect_bold_in_front(day)
+}
+
+// The flock is heading to the right.
+fn expect_bold_in_front(day: Day) {
   [bold, steady, shy] = [Temper.bold, Temper.steady, Temper.shy].map(temper => {
     ducks = day.flock.out.filter(duck => duck.temper == temper)
     ducks.sum(duck => duck.at.x) / F64(ducks.size)
