@@ -105,6 +105,25 @@ test "through any day, the flag stays on its pole, and the ducks inside the oute
   })
 }
 
+type Move { walk: List<Direction>, aim: (i8, i8)?, is_flapping: Bool, ticks: u8 }
+type Moves = List<Move> where it.size <= 5
+
+test "however the flag is moved, the drift that the ducks see closes in on its real velocity" (
+  hill: Hill,
+  moves: Moves,
+) {
+  var day = Day(hill)
+  for move in moves {
+    aim = move.aim.map(((x, y)) => day.keeper.spot.vector() + Vector { x: F64(x), y: F64(y) } * 3.0)
+    for _ in 0..move.ticks {
+      before = copy day.flag
+      day.advance(Controls { walk: move.walk, aim, is_flapping: move.is_flapping })
+      velocity = day.flag.at - before.at
+      expect distance(day.flag.drift, velocity) <= distance(before.drift, velocity) * 0.99 + 1e-9
+    }
+  }
+}
+
 test "on every hillside, shy ducks bunch up through the day, and every temper weeds" {
   var day = Day(each(Hill.steps, Hill.heron, Hill.clouds))
   for temper in Temper.all {
