@@ -193,11 +193,10 @@ spec fn is_count_at_gate(before: Flock, after: Flock, gate: Vector, tick: Int) -
 fn Day.move_keeper(edit self, controls: Controls) {
   claim identical(self, Day { ..old self, keeper: @keeper, flag: @flag })
 
-  carried = @flag.at - @keeper.spot.vector()
+  stood = @keeper.spot.vector()
   for _ in 0..steps_per_tick { @keeper.step(@hillside, controls.walk) }
   hands = @keeper.spot.vector()
-  if controls.aim is none { @flag.at = hands + carried }
-  @flag.swing(hands, controls.aim else @flag.at)
+  if controls.aim is some(aim) { @flag.swing(hands, aim) } else { @flag.carry(hands - stood) }
   @flag.is_flapping = controls.is_flapping
 }
 

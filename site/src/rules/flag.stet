@@ -16,7 +16,13 @@ pub data Flag {
 // Swings toward `aim` for one tick, as far as a pole that's held at `hands` will reach.
 pub fn Flag.swing(edit self, hands: Vector, aim: Vector) {
   wanted = within_reach(hands, aim)
-  next = within_reach(hands, @at + ((wanted - @at) * 0.2).limited_to(top_speed))
+  @move_to(within_reach(hands, @at + ((wanted - @at) * 0.2).limited_to(top_speed)))
+}
+
+// Goes along with a keeper who has walked this far in one tick.
+pub fn Flag.carry(edit self, walked: Vector) { @move_to(@at + walked) }
+
+fn Flag.move_to(edit self, next: Vector) {
   @drift += (next - @at - @drift) * 0.06
   @at = next
 }
