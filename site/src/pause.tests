@@ -15,6 +15,13 @@ test "P and Escape each stop the clock, and start it again" {
   expect not tab.is_visible(role(:dialog, "Paused")) and reading(tab, "clock") == "1:25"
 }
 
+test "the browser's own shortcuts, such as the one to print, don't end a pause" {
+  tab = open_game()
+  tab.press("p")
+  tab.press(each("ctrl+p", "meta+p", "alt+p"))
+  expect tab.is_visible(role(:dialog, "Paused"))
+}
+
 test "leaving the tab pauses the day, and lets go of a key that was held" {
   tab = open_game()
   wait(1s)
