@@ -1,5 +1,6 @@
 // The dialog that holds the day still.
 import widgets/dialog
+import widgets/shortcuts
 import ./game
 import ./guide
 
@@ -8,7 +9,7 @@ pub view Pause() {
     class="paper"
     aria-label="Paused"
     on.close={game.resume()}
-    on.keydown={if event.key == "p" and not event.repeat { game.resume() }}
+    on.keydown={if shortcuts.keys_of(event) == "p" and not event.repeat { game.resume() }}
   >
     <div class="stack">
       <h2>"Paused"</h2>
