@@ -15,6 +15,15 @@ test "P and Escape each stop the clock, and start it again" {
   expect not tab.is_visible(role(:dialog, "Paused")) and reading(tab, "clock") == "1:25"
 }
 
+test "a long press of Escape pauses the day, and leaves it paused" {
+  tab = open_game()
+  tab.key_down("escape")
+  wait(500ms)
+  tab.key_repeat("escape")
+  tab.key_up("escape")
+  expect tab.is_visible(role(:dialog, "Paused"))
+}
+
 test "the browser's own shortcuts, such as the one to print, don't end a pause" {
   tab = open_game()
   tab.press("p")

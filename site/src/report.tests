@@ -1,4 +1,4 @@
-import test_tabs { BrowserTab, TestColor, css, role, wait }
+import test_tabs { BrowserTab, TestColor, becomes_true, css, role, wait }
 import ./art/camera { bend }
 import ./art/plants { plant_places }
 import ./art/snapshots { view_of }
@@ -166,4 +166,19 @@ test "the report leads to a fresh day, to the next hillside or to the menu" {
   expect tab.count(css(".terrace canvas")) == 12
   tab.click("Menu")
   expect tab.attribute("Heron Hill", "aria-pressed") == "true"
+}
+
+test "Space that's still held at nightfall doesn't scroll past the stars, but a new press does" {
+  tab = open_game()
+  tab.key_down("space")
+  tab.click("Call home")
+  wait(3s)
+  tab.key_repeat("space")
+  tab.key_up("space")
+  expect not becomes_true(2s, () => tab.bounding_box(css("h1")).y < 0.0)
+
+  tab.key_down("space")
+  tab.key_repeat("space")
+  tab.key_up("space")
+  expect becomes_true(2s, () => tab.bounding_box(css("h1")).y < 0.0)
 }
