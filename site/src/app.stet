@@ -9,6 +9,7 @@ import ./report { Report }
 import ./stage { Stage }
 
 fn press_key(event: KeyEvent) {
+  commands.disarm_held_key(event)
   if game.screen != :playing { return }
   input.press_key(event)
   commands.press_key(event)

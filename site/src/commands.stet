@@ -1,11 +1,14 @@
 // The keys that are pressed once, where those in input.stet are held down.
 import widgets/shortcuts { Command }
-import ./game
+import ./game { Screen }
 import ./sounds
 
 type Order = pause | call_home | mute
 
 var listener = shortcuts.Listener()
+
+// The screen that was up when a key was last pressed afresh.
+var pressed_on: Screen? = none
 
 const all: List<Command<Order>> = [
   Command { id: Order.pause, label: "Pause", keys: "p" },
@@ -22,4 +25,10 @@ pub fn press_key(event: KeyEvent) {
     :call_home => game.call_home()
     :mute => sounds.toggle()
   }
+}
+
+// A key that's still held from another screen mustn't press, close or scroll anything on this one.
+pub fn disarm_held_key(event: KeyEvent) {
+  if not event.repeat { @pressed_on = game.screen }
+  if @pressed_on != game.screen { event.prevent_default() }
 }

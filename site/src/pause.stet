@@ -1,15 +1,22 @@
 // The dialog that holds the day still.
 import widgets/dialog
 import widgets/shortcuts
+import ./commands
 import ./game
 import ./guide
+
+// The page doesn't hear the keys that are pressed in a dialog.
+fn press_key(event: KeyEvent) {
+  commands.disarm_held_key(event)
+  if shortcuts.keys_of(event) == "p" and not event.repeat { game.resume() }
+}
 
 pub view Pause() {
   <dialog.Dialog
     class="paper"
     aria-label="Paused"
     on.close={game.resume()}
-    on.keydown={if shortcuts.keys_of(event) == "p" and not event.repeat { game.resume() }}
+    on.keydown={press_key(event)}
   >
     <div class="stack">
       <h2>"Paused"</h2>
