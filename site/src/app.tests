@@ -1,6 +1,6 @@
-import test_tabs { BrowserTab, css, open_tab, wait }
+import test_tabs { BoundingBox, BrowserTab, css, open_tab, wait }
 import ./art/camera { Camera, bend }
-import ./playing { advice_shown, open_menu }
+import ./playing { advice_shown, open_game, open_menu }
 import ./rules/day { Day }
 import ./rules/hills { Hill }
 
@@ -21,6 +21,39 @@ fn is_bar_clear_of_rings(tab: BrowserTab, width: Int, height: Int) -> Bool {
   highest_ring = (highest_patch - 42.0 - view.top) * F64(height) / view.height()
   bar = tab.bounding_box(css(".hud"))
   bar.y + bar.height < highest_ring
+}
+
+// Where a ring can appear in a window of this size, on any hillside.
+fn ring_boxes(width: Int, height: Int) -> List<BoundingBox> {
+  view = Camera(width, height, 1.0).view()
+  zoom = F64(height) / view.height()
+  Hill.all.flat_map(hill => Day(hill).crop.rice).map(rice => {
+    middle = (bend(rice.at) - view.at(0.0, 0.0)) * zoom
+    (x, y) = (middle.x - 36.0 * zoom, middle.y - 42.0 * zoom)
+    BoundingBox { x, y, width: 72.0 * zoom, height: 78.0 * zoom }
+  })
+}
+
+fn covers_a_ring(tab: BrowserTab, target: Str, width: Int, height: Int) -> Bool {
+  if tab.count(target) == 0 { return false }
+  rings = ring_boxes(width, height)
+  tab.bounding_boxes(target).any(box => rings.any(ring => ring.overlaps(box)))
+}
+
+test "the bar is clear of the rings on a laptop that's zoomed to 400%" {
+  tab = open_game()
+  tab.resize(320, 200)
+  expect not covers_a_ring(tab, css(".hud"), 320, 200)
+}
+
+test "on a phone that has no room to save anything, no notice covers the rings" {
+  tab = open_game(has_touch: true)
+  tab.resize(844, 390)
+  tab.set_storage_full(true)
+  tab.click("Mute")
+  wait(5s)
+  expect tab.attribute("Mute", "aria-pressed") == "true"
+  expect not covers_a_ring(tab, css("#notices *"), 844, 390)
 }
 
 // These sizes are on each side of the style sheet's limits. The first advice is the longest.
