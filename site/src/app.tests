@@ -1,4 +1,4 @@
-import test_tabs { BoundingBox, BrowserTab, css, open_tab, wait }
+import test_tabs { BoundingBox, BrowserTab, css, open_tab, role, wait }
 import ./art/camera { Camera, bend }
 import ./playing { advice_shown, open_game, open_menu }
 import ./rules/day { Day }
@@ -12,15 +12,6 @@ test "the canvas follows the window's size" {
   wait(100ms)
   expect tab.attribute(css("#stage"), "width") == "1800"
   expect tab.attribute(css("#stage"), "height") == "1000"
-}
-
-fn is_bar_clear_of_rings(tab: BrowserTab, width: Int, height: Int) -> Bool {
-  view = Camera(width, height, 1.0).view()
-  patches = Hill.all.flat_map(hill => Day(hill).crop.rice)
-  highest_patch = patches.map(rice => bend(rice.at).y).min() else panic("no rice")
-  highest_ring = (highest_patch - 42.0 - view.top) * F64(height) / view.height()
-  bar = tab.bounding_box(css(".hud"))
-  bar.y + bar.height < highest_ring
 }
 
 // Where a ring can appear in a window of this size, on any hillside.
@@ -56,22 +47,38 @@ test "on a phone that has no room to save anything, no notice covers the rings" 
   expect not covers_a_ring(tab, css("#notices *"), 844, 390)
 }
 
+// Whatever the page or Stet draws over the canvas. A tooltip's backdrop can't be seen.
+const everything = css("body *:not(main, #stage, .floating-backdrop)")
+
 // These sizes are on each side of the style sheet's limits. The first advice is the longest.
-test "the bar is clear of the rings in narrow and short windows too" {
-  set_time_limit(2m)
-  tab = open_menu(has_touch: each(true, false))
+test "in any window, nothing is over a ring, even with a tooltip up and no room to save" {
+  set_time_limit(4m)
+  has_touch = each(false, true)
+  tab = open_menu(has_touch: has_touch)
+  tab.set_storage_full(true)
   tab.click("The Cloud Stairs")
   tab.click("Open the gate")
-  for width in [320, 400, 480, 540, 541, 801, 860, 861] {
-    for height in [220, 260, 261, 320, 420, 421, 520, 521] {
-      if width < 400 and height < 421 { continue }
+  tab.click("Mute")
+  for height in [521, 520, 421, 420, 320, 289, 288, 261, 260, 220, 200, 120] {
+    // Each tooltip takes a moment of the day, so start again before the advice changes.
+    tab.press("p")
+    tab.click("Start over")
+    for width in [861, 860, 801, 541, 540, 480, 400, 320, 240, 160] {
       tab.resize(width, height)
-      expect (width, height, is_bar_clear_of_rings(tab, width, height)) == (width, height, true)
+      tab.hover("Pause")
+      tab.hover("Call home")
+      wait(350ms)
+      if height > 288 and not has_touch {
+        expect tab.has_text(role(:tooltip), "Bring on the sunset")
+      }
+
+      expect (width, height, covers_a_ring(tab, everything, width, height))
+        == (width, height, false)
       expect not tab.overflows_horizontally(css(".hud"))
     }
-  }
 
-  expect advice_shown(tab).starts_with("Walk the banks")
+    expect advice_shown(tab).starts_with("Walk the banks")
+  }
 }
 
 test "on a phone or a laptop, everything fits, and the bar can't cover a warning" {
@@ -84,7 +91,8 @@ test "on a phone or a laptop, everything fits, and the bar can't cover a warning
   expect start.y + start.height <= F64(height) and not tab.overflows_horizontally(css(".menu"))
 
   tab.click("Open the gate")
-  expect is_bar_clear_of_rings(tab, width, height) and not tab.overflows_horizontally(css(".hud"))
+  expect not covers_a_ring(tab, everything, width, height)
+  expect not tab.overflows_horizontally(css(".hud"))
 
   tab.click("Call home")
   wait(3s)
