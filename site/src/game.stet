@@ -20,8 +20,10 @@ pub var today = old_hand.day_under_way(:steps)
 // How things stood at the last frame, from which to tell what should be heard.
 var last_counts = counts_of(@today)
 
-live saved = storage.slot("bests", Bests {})
+// Stet's notice of a failed save would stay over the next day's rings, so the report says it.
+live saved = storage.slot("bests", Bests {}, shows_notice: false)
 pub live best_days = @saved.value
+pub live has_failed_to_save = @saved.has_failed
 pub var is_new_best = false
 
 var prefers_stillness = Window.matches_media("(prefers-reduced-motion: reduce)")

@@ -77,6 +77,7 @@ test "a good day's stars are in the report, and still in the menu after a reload
   expect tab.texts(css(".goals b"))
     == ["{weeds} of the weeds eaten", "{rice} of the rice standing", "Every duck home"]
   expect tab.is_visible(role(:img, "3 of 3 stars")) and tab.is_visible("Your best day here")
+  expect not tab.has_text(css("body"), "save")
 
   tab.click("Play again")
   tab.click("Call home")
@@ -85,6 +86,23 @@ test "a good day's stars are in the report, and still in the menu after a reload
   tab.reload()
   expect stars_shown(tab) == [3, 0, 0]
   expect tab.texts(css(".best")) == ["{weeds} weeded, {rice} standing"]
+}
+
+test "stars that can't be saved are kept for the visit, and only the report says so" {
+  set_time_limit(4m)
+  tab = open_game()
+  tab.set_storage_full(true)
+  sweep_the_terraces(tab)
+  wait(40s)
+  expect tab.texts(role(:alert))
+    == ["This browser couldn’t save your stars. They’ll last until you leave."]
+
+  tab.click("Play again")
+  expect not tab.has_text(css("body"), "save")
+  tab.click("Call home")
+  wait(3s)
+  tab.click("Menu")
+  expect stars_shown(tab) == [3, 0, 0]
 }
 
 test "saved scores that can't be read are passed over" {

@@ -32,6 +32,9 @@ pub view Report(day: Day) {
         </div>
         <Choices day={day}/>
       </header>
+      if game.has_failed_to_save {
+        <p role="alert">"This browser couldn’t save your stars. They’ll last until you leave."</p>
+      }
       <Goals score={@score}/>
       <h2>"Counted through the gate: {day.flock.home.size} of {day.flock.size}"</h2>
       <Roll id="home" ducks={day.flock.home}/>

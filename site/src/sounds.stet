@@ -3,7 +3,8 @@ import browser
 import storage
 import ./rules/cues { Cue }
 
-live muting = storage.slot("is_muted", false)
+// If this can't be saved it lasts until a reload, which isn't worth a notice over the rings.
+live muting = storage.slot("is_muted", false, shows_notice: false)
 pub live is_muted = @muting.value
 
 var audio: AudioContext? = none
