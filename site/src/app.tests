@@ -65,11 +65,11 @@ test "in any window, nothing is over a ring, even with a tooltip up and no room 
     tab.click("Start over")
     for width in [861, 860, 801, 541, 540, 480, 400, 320, 240, 160] {
       tab.resize(width, height)
-      tab.hover("Pause")
-      tab.hover("Call home")
-      wait(350ms)
-      if height > 288 and not has_touch {
-        expect tab.has_text(role(:tooltip), "Bring on the sunset")
+      if not has_touch {
+        tab.hover("Pause")
+        tab.hover("Call home")
+        wait(350ms)
+        if height > 288 { expect tab.has_text(role(:tooltip), "Bring on the sunset") }
       }
 
       expect (width, height, covers_a_ring(tab, everything, width, height))

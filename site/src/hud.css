@@ -1,4 +1,7 @@
 .hud {
+  /* The smallest window in which this layout stays over the sky. */
+  --least-width: 53.75rem;
+  --least-height: 32.5rem;
   position: fixed;
   inset: 8px 8px auto;
   display: grid;
@@ -7,6 +10,12 @@
   font-size: 1rem;
   pointer-events: none;
   user-select: none;
+}
+
+/* In a smaller window, or with larger text, it shrinks so as not to cover a warning. The tangent
+   divides one length by another, which not every browser's calc() can do. */
+.bar, p {
+  zoom: min(1, tan(atan2(100vw, var(--least-width))), tan(atan2(100dvh, var(--least-height))));
 }
 
 .bar {
@@ -106,6 +115,8 @@ p.urgent {
 /* In a small window the sky is shallow, and the bar has to be too. */
 @media (max-width: 860px), (max-height: 520px) {
   .hud {
+    --least-width: 33rem;
+    --least-height: 17.5rem;
     inset: 3px 4px auto;
     gap: 2px;
     font-size: 0.75rem;
@@ -158,14 +169,19 @@ p.urgent {
   }
 }
 
-/* With no room for a second row, or hardly for one, the bar shrinks so as not to cover a warning. */
-@media (max-width: 540px) and (max-height: 420px), (max-height: 260px) {
-  .bar, p {
-    zoom: 0.78;
+/* A tooltip doesn't shrink, and here it would reach the top terraces. */
+@media (max-height: 18em) {
+  .hud :global([role="tooltip"]) {
+    display: none;
   }
 }
 
 @media (max-width: 540px) and (min-height: 421px) {
+  .hud {
+    --least-width: 20rem;
+    --least-height: 26.25rem;
+  }
+
   .bar {
     padding: 6px 8px 2px;
   }
