@@ -2,7 +2,7 @@ import test_tabs { BrowserTab, TestColor, becomes_true, css, role, wait }
 import ./art/camera { bend }
 import ./art/plants { plant_places }
 import ./art/snapshots { view_of }
-import ./playing { lead_into_the_rice, open_game, point_at, reading }
+import ./playing { lead_into_the_rice, open_game, open_menu, point_at, reading }
 import ./rules/hills { Hill }
 import ./rules/vector { Vector }
 import ./twin { Twin, way_round }
@@ -97,6 +97,21 @@ test "the pictures of a terrace show the weeds and the flattened rice that its f
   expect colors_in(tab, terrace, "after", flowers_of(sown)).count(is_purple) == 36 - eaten
   expect colors_in(tab, terrace, "before", roots_of(sown)).count(is_straw) == 0
   expect colors_in(tab, terrace, "after", roots_of(sown)).count(is_straw) == 80 - standing
+}
+
+test "every weed that's sown can be seen, even among the snails" {
+  set_time_limit(2m)
+  hill = each(Hill.steps, Hill.heron, Hill.clouds)
+  tab = open_menu()
+  tab.click(hill.title)
+  tab.click("Open the gate")
+  tab.click("Call home")
+  wait(3s)
+  for terrace in hill.hillside().terraces() {
+    flowers = flowers_of(crop_in(terrace, Crop(hill.hillside())))
+    shown = colors_in(tab, terrace, "before", flowers).count(is_purple)
+    expect (terrace.name, shown) == (terrace.name, flowers.size)
+  }
 }
 
 // Lets the flock linger on every terrace, and then gets only some of it home.
