@@ -150,12 +150,9 @@ test "the report has the very ducks that came home, and every terrace as it was 
     standing = crop.rice.sum(rice => Int(rice.patch.standing))
     expect rows[index] == [eaten, crop.weeds.size, standing, crop.rice.size * 4, crop.beds[0].eaten]
 
-    // The snails' bed is painted over whatever grows there.
+    // The snails' bed is painted over the roots of the rice there.
     bed = crop.beds[0].spot.vector()
-    shown = Crop {
-      rice: crop.rice.filter(rice => not rice.at.is_within(40.0, bed)),
-      weeds: crop.weeds.filter(weed => not weed.at.is_within(22.0, bed)),
-    }
+    shown = Crop { ..crop, rice: crop.rice.filter(rice => not rice.at.is_within(40.0, bed)) }
 
     growing = shown.weeds.map(weed => weed.eaten_at is none)
     flattened =
