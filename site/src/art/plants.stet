@@ -13,10 +13,12 @@ const splash_ticks = 28
 
 pub fn paint(pen: Pen, crop: Crop, tick: Int) {
   for rice in crop.rice { paint_patch(pen, rice, F64(tick)) }
-  for weed in crop.weeds { paint_weed(pen, weed, tick) }
   for bed in crop.beds {
     at_place(pen, bed.spot.vector(), () => paint_bed(pen, bed, F64(tick)))
   }
+
+  // The weeds come last, since the player has to find every one.
+  for weed in crop.weeds { paint_weed(pen, weed, tick) }
 }
 
 // Paints the crop at rest, with no splash from a weed that has only just been eaten.
