@@ -49,6 +49,7 @@ pub type Day {
   claim 0 <= @last_counted_at <= @tick <= @sunset_at + 30 * 60
 
 pub fn Day.new(hill: Hill) -> Day {
+  claim result.hill == hill and result.tick == 0 and result.sunset_at == hill.daylight_seconds * 60
   claim result.flock.out.is_empty()
     and every duck in result.flock.home { duck.snail_spots.is_empty() }
 
@@ -84,6 +85,9 @@ pub fn Day.seconds_left(self) -> Int {
 // Brings the sunset forward, for a keeper who has finished early.
 pub fn Day.call_home(edit self) {
   claim identical(self, Day { ..old self, sunset_at: @sunset_at }) and @phase() != :daylight
+
+  // It takes nothing from the dusk, and adds nothing to one that has begun.
+  claim @sunset_at == (if old @phase() == :daylight { @tick } else { old @sunset_at })
 
   @sunset_at = min(@sunset_at, @tick)
 }
@@ -131,12 +135,13 @@ pub fn Day.advance(edit self, controls: Controls) {
   }
 
   // Ducks only go out by day, and only come home at dusk, by way of the gate.
-  claim if old @phase() == :daylight { @flock.home.size <= old @flock.home.size }
+  claim if old @phase() == :daylight { has_none_come_home(old @flock, @flock) }
   claim if old @phase() == :dusk {
     is_count_at_gate(old @flock, @flock, @hillside.gate(), @tick)
   }
 
   claim if old @phase() == :night { identical(self, old self) } else { @tick == old @tick + 1 }
+  claim @hill == old @hill and identical(@hillside, old @hillside) and @sunset_at == old @sunset_at
 
   phase = @phase()
   if phase == :night { return }
@@ -175,6 +180,12 @@ spec fn have_foraged(ducks: [Duck], before: Day, after: Day) -> Bool {
   }
 }
 
+// Whether each duck that's at home was there already, in the same place.
+spec fn has_none_come_home(before: Flock, after: Flock) -> Bool {
+  after.home.size <= before.home.size
+    and every place, duck in after.home { duck.number == before.home[place].number }
+}
+
 // Whether the ducks at home are those that were, in order, and then one more just if the gate was
 // ready for it and it was there.
 spec fn is_count_at_gate(before: Flock, after: Flock, gate: Vector, tick: Int) -> Bool {
@@ -201,6 +212,7 @@ fn Day.move_keeper(edit self, controls: Controls) {
 }
 
 fn Day.tend_gate(edit self, phase: Phase) {
+  claim if phase == :daylight { has_none_come_home(old @flock, @flock) }
   claim if phase == :dusk {
     is_count_at_gate(old @flock, @flock, @hillside.gate(), @tick)
   }
