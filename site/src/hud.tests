@@ -11,6 +11,13 @@ test "the bar starts full of rice, counts down, and follows the ducks out" {
   expect tab.texts(css(".hud dd")) == ["1:05", "0%", "100%", "12 out, 0 home"]
 }
 
+test "a browser that stalls for a second a frame slows the day, and so can't skip a warning" {
+  tab = open_game()
+  tab.set_frame_rate(1)
+  wait(10s)
+  expect reading(tab, "clock") == "1:28"
+}
+
 test "the ducks at home and out total twelve in every frame, going out and coming back" {
   tab = open_game()
   totals = List.filled_by(13, home => "{12 - home} out, {home} home")
