@@ -1,5 +1,5 @@
 import test_tabs { BrowserTab, css, open_blank_tab, role, wait }
-import ./playing { canvas, color_over, hold, open_game, open_menu, point_at, reading }
+import ./playing { canvas, color_over, hold, keeper_is_at, open_game, open_menu, point_at, reading }
 import ./rules/vector { Vector }
 
 with test_tabs
@@ -37,6 +37,22 @@ test "for someone who prefers less motion, the day behind the menu stands still"
   tab.click("Open the gate")
   wait(1500ms)
   expect reading(tab, "clock") == "1:29"
+}
+
+// The still day behind the menu is twelve seconds old.
+test "the menu's still day is painted, however old the day that was left for it" {
+  tab = open_blank_tab()
+  tab.set_reduced_motion(true)
+  tab.resize(1280, 800)
+  tab.set_frame_rate(4)
+  tab.visit("/")
+  tab.click("Open the gate")
+  hold(tab, "down", each(11750ms, 12s, 12250ms))
+  expect keeper_is_at(tab, 500.0, 720.0)
+  tab.press("p")
+  tab.click("Menu")
+  wait(1s)
+  expect not keeper_is_at(tab, 500.0, 720.0)
 }
 
 // Walks each row of terraces at an even pace, with the flag alongside, and comes back to the pond.
