@@ -1,4 +1,4 @@
-import test_tabs { BrowserTab, css, open_blank_tab, role, wait }
+import test_tabs { BrowserTab, TestColor, css, open_blank_tab, role, wait }
 import ./playing { canvas, color_over, hold, keeper_is_at, open_game, open_menu, point_at, reading }
 import ./rules/vector { Vector }
 
@@ -39,20 +39,47 @@ test "for someone who prefers less motion, the day behind the menu stands still"
   expect reading(tab, "clock") == "1:29"
 }
 
-// The still day behind the menu is twelve seconds old.
-test "the menu's still day is painted, however old the day that was left for it" {
+fn open_game_with_less_motion() -> BrowserTab {
   tab = open_blank_tab()
   tab.set_reduced_motion(true)
   tab.resize(1280, 800)
   tab.set_frame_rate(4)
   tab.visit("/")
   tab.click("Open the gate")
+  tab
+}
+
+// The still day behind the menu is twelve seconds old.
+test "the menu's still day is painted, however old the day that was left for it" {
+  tab = open_game_with_less_motion()
   hold(tab, "down", each(11750ms, 12s, 12250ms))
   expect keeper_is_at(tab, 500.0, 720.0)
   tab.press("p")
   tab.click("Menu")
   wait(1s)
   expect not keeper_is_at(tab, 500.0, 720.0)
+}
+
+// The colors along a line through the flag, and on toward the pointer.
+fn colors_past_the_flag(tab: BrowserTab) -> List<TestColor> {
+  List.filled_by(60, step => color_over(tab, 690.0 + F64(step) * 2.0, 580.0))
+}
+
+test "on every screen where the day stands still, the picture is what a fresh painting gives" {
+  set_time_limit(2m)
+  tab = open_game_with_less_motion()
+  point_at(tab, 1100.0, 580.0)
+  wait(12s)
+  buttons = each("Pause", "Pause, Menu", "Pause, Menu, Heron Hill", "Call home")
+  for button in buttons.split_text(", ") { tab.click(button) }
+  wait(31s)
+  shown = colors_past_the_flag(tab)
+  for width in [640, 1280] {
+    tab.resize(width, 800)
+    wait(250ms)
+  }
+
+  expect shown == colors_past_the_flag(tab)
 }
 
 // Walks each row of terraces at an even pace, with the flag alongside, and comes back to the pond.
