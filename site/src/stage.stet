@@ -45,8 +45,8 @@ pub view Stage() {
       scene.paint(pen, @lens.view(), backdrop, game.today, aim)
 
       // A day that's paused or over needs no more painting.
-      painted_tick = game.today.tick
-      await until game.today.tick != painted_tick
+      painted = (game.today.tick, game.screen)
+      await until (game.today.tick, game.screen) != painted
     }
   }
 
