@@ -118,7 +118,7 @@ pub fn Flock.forage(
 
   claim has_no_new_weeds(old crop.weeds, crop.weeds)
 
-  // The ducks all choose from the same moment, so that their order gives none an advantage.
+  // The ducks all see each other as they were at the same moment, whichever of them moves first.
   everyone = @out.map(duck => Neighbor { at: duck.at, velocity: duck.velocity })
   for index, edit duck in @out {
     invariant has_no_new_snails(old crop.beds, crop.beds)
