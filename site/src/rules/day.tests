@@ -38,18 +38,50 @@ test "a flock under a still flag flattens the rice, and flapping the flag saves 
   expect day.flattened() > 0 and flapped.flattened() == 0
 }
 
-// Ginger Terrace juts out past the pond, so ducks there press against its bank to get at the grain.
-test "flapping the flag saves the rice at dusk too, from ducks that can see the grain" {
-  var day = Day(:clouds)
-  corner = Vector { x: 150.0, y: 600.0 }
-  legs = [(Vector { x: 340.0, y: 690.0 }, 600), (Vector { x: 320.0, y: 550.0 }, 150), (corner, 150)]
-  for (aim, ticks) in legs {
-    for _ in 0..ticks {
-      day.advance(Controls { aim, walk: walk_toward(day.hillside, day.keeper.spot, aim) })
-    }
+// The keeper walks toward the aim, as on a touch screen.
+fn Day.lead_to(edit self, aim: Vector, time: Duration) {
+  for _ in 0..time.ms() * ticks_per_second / 1000 {
+    @advance(Controls { aim, walk: walk_toward(@hillside, @keeper.spot, aim) })
   }
+}
 
+const corner = Vector { x: 150.0, y: 600.0 }
+
+// Ginger Terrace juts out past the pond, so ducks there press against its bank to get at the grain.
+fn cornered_at_sunset() -> Day {
+  var day = Day(:clouds)
+  day.lead_to(Vector { x: 340.0, y: 690.0 }, 10s)
+  day.lead_to(Vector { x: 320.0, y: 550.0 }, 2.5s)
+  day.lead_to(corner, 2.5s)
   day.call_home()
+  day
+}
+
+test "at dusk, the flag leads the flock along a terrace, away from the grain" {
+  var day = cornered_at_sunset()
+  day.lead_to(Vector { x: 400.0, y: 550.0 }, 4s)
+  terraces = day.hillside.terraces()
+  expect day.flock.places().count(at => at.x > 300.0 and terraces.any(plot => plot.covers(at)))
+    >= 18
+}
+
+test "a cornered flock that's led round by the pond comes home, and no plant falls" {
+  var day = cornered_at_sunset()
+  at_sunset = day.flattened()
+  day.lead_to(Vector { x: 340.0, y: 570.0 }, 2s)
+  day.lead_to(Vector { x: 320.0, y: 700.0 }, 3s)
+  day.lead_to(day.hillside.gate(), 25s)
+  expect (day.phase(), day.flock.home.size, day.flattened() - at_sunset) == (:night, 24, 0)
+}
+
+test "a cornered flock comes home to a flag that's held at the gate" {
+  var day = cornered_at_sunset()
+  day.lead_to(day.hillside.gate(), 30s)
+  expect (day.phase(), day.flock.home.size) == (:night, 24)
+}
+
+test "flapping the flag saves the rice at dusk too, from ducks that can see the grain" {
+  var day = cornered_at_sunset()
   while not day.crop.rice.any(rice => rice.patch.warned_ticks() >= 60) and day.phase() == :dusk {
     day.advance(Controls { aim: corner })
   }
