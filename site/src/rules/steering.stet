@@ -2,6 +2,7 @@
 import ./crop { Weed }
 import ./duck { Duck }
 import ./flag { Flag }
+import ./hillside { Hillside }
 import ./vector { Vector }
 
 pub const flag_sight = 320.0
@@ -105,6 +106,29 @@ pub proof fn no_food_holds_a_frightened_duck(duck: Duck, senses: Senses, flag: F
       neighbors: senses.neighbors,
     }),
   )
+}
+
+// The keeper can always lead the flock along a terrace. A duck that's in one, and has the flag in
+// sight over one, goes just as it would by day, when there's no grain.
+pub proof fn no_grain_holds_a_duck_that_is_led(
+  duck: Duck,
+  senses: Senses,
+  hillside: Hillside,
+  flag: Flag,
+  others: [Neighbor],
+  supper: Vector?,
+) {
+  require senses.is_view_from(duck.at, flag, others, supper)
+  require sees_flag_among_terraces(duck.at, flag, hillside)
+
+  claim identical(choose_way(duck, senses), choose_way(duck, Senses { ..senses, supper: none }))
+}
+
+// Whether the eye is in a terrace, and has the flag in sight over that one or another.
+spec fn sees_flag_among_terraces(eye: Vector, flag: Flag, hillside: Hillside) -> Bool {
+  eye.is_within(320.0, flag.at)
+    and (any terrace in hillside.terraces() { terrace.bounds().covers(eye) })
+    and (any terrace in hillside.terraces() { terrace.bounds().covers(flag.at) })
 }
 
 // Bold ducks make for where the flag is going, and shy ones for where it has been.
