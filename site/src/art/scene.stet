@@ -78,9 +78,9 @@ fn paint_flock(pen: Pen, day: Day) {
 
 fn paint_thought(pen: Pen, duck: Duck, day: Day) {
   seen_flag = steering.flag_seen_from(duck.at, day.flag)
-  if day.phase() != :daylight and duck.at.is_within(steering.supper_sight, day.hillside.gate()) {
-    return
-  }
+  sees_grain =
+    day.phase() != :daylight and duck.at.is_within(steering.supper_sight, day.hillside.gate())
+  if sees_grain and not steering.is_led_in_terraces(duck.at, day.hillside, day.flag) { return }
 
   if steering.temptation(duck, seen_flag) > 0.5 and not duck.is_feeding {
     at_place(pen, duck.at, () => ducks.paint_thought_of_snails(pen))

@@ -1,7 +1,9 @@
-import test_tabs { TestColor }
-import ../playing { color_over }
+import test_tabs { BrowserTab, TestColor }
+import ../playing { canvas, color_over }
 import ../rules/duck { Temper }
+import ../rules/vector { Vector }
 import ../twin { Twin }
+import ./camera { bend }
 
 with test_tabs
 
@@ -38,4 +40,45 @@ test "each duck is painted where it is, in the plumage of its temper, in the yar
   }
 
   expect seen.size == 6
+}
+
+// The ducks that can see the grain from a terrace, and have snails on their minds.
+fn tempted_near_the_grain(day: Day) -> List<Duck> {
+  day.flock.out.filter(duck => {
+    duck.at.is_within(150.0, day.hillside.gate())
+      and day.hillside.is_terrace(duck.at)
+      and steering.temptation(duck, day.flag) > 0.5
+      and not duck.is_feeding
+  })
+}
+
+// Looks for an orange shell in a white bubble. The lantern's glow yellows them both.
+fn shows_snail_over(tab: BrowserTab, duck: Duck) -> Bool {
+  point = bend(duck.at)
+  shell = tab.color_at(canvas, point.x + 6.0, point.y - 37.0)
+  bubble = tab.color_at(canvas, point.x + 7.0, point.y - 43.0)
+  shell.r > shell.g + 50 and shell.r > 200 and bubble.b > 190
+}
+
+test "at dusk, a duck shows its thought of snails unless it's making for the grain" {
+  set_time_limit(2m)
+
+  // The flock is shown the snails in Ginger Terrace, and rests in its left end until it wants more.
+  var twin = Twin(:clouds)
+  twin.play_for(10)
+  for x in [438.0, 300.0, 200.0] {
+    twin.lead_to(Vector { x, y: 560.0 })
+    twin.play_for(6)
+  }
+
+  twin.play_until(day => day.flock.out.count(duck => duck.craving() is not none) >= 12)
+  twin.call_home()
+  (flag_x, is_over_terrace) = each((360.0, true), (40.0, false))
+  twin.lead_to(Vector { x: flag_x, y: 520.0 })
+  twin.play_until(day => not tempted_near_the_grain(day).is_empty())
+  expect twin.day.hillside.is_terrace(twin.day.flag.at) == is_over_terrace
+
+  tab = twin.look()
+  expect tempted_near_the_grain(twin.day).any(duck => shows_snail_over(tab, duck))
+    == is_over_terrace
 }

@@ -130,7 +130,8 @@ pub fn Flock.forage(
     others = everyone[..index] + everyone[index + 1..]
     duck.look_for_snails(crop.beds)
     duck.feed(edit crop, tick)
-    duck.swim(choose_way(duck, senses_at(duck.at, flag, others, crop.weeds, supper)), hillside)
+    senses = senses_at(duck.at, hillside, flag, others, crop.weeds, supper)
+    duck.swim(choose_way(duck, senses), hillside)
   }
 }
 
@@ -158,7 +159,7 @@ pub spec fn has_gone_its_own_way(
     any senses: Senses {
       identical(fed.at, before.at)
         and identical(fed.velocity, before.velocity)
-        and senses.is_view_from(before.at, around.flag, others, around.supper)
+        and senses.is_view_from(before.at, around.hillside, around.flag, others, around.supper)
         and senses.sees_only_weeds_among(before.at, around.weeds_before)
         and senses.misses_no_weed_among(before.at, around.weeds_after)
         and identical(after, fed.swimming(choose_way(fed, senses), around.hillside))

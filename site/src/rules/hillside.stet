@@ -68,6 +68,11 @@ pub fn Hillside.plot_at(self, point: Vector) -> read Plot? {
   @plots.first_where(plot => plot.covers(point))
 }
 
+// A terrace's banks count, even one that it shares with the pond.
+pub fn Hillside.is_terrace(self, point: Vector) -> Bool {
+  @terraces().any(terrace => terrace.bounds().covers(point))
+}
+
 pub fn Hillside.is_water(self, point: Vector) -> Bool {
   @plots.any(plot => plot.water().covers(point))
 }

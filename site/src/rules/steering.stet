@@ -22,12 +22,15 @@ pub data Senses {
   weed: Vector? = none,
   // The grain that's put down at the gate at sunset.
   supper: Vector? = none,
+  // Whether the duck is in a terrace, and can see the flag over one.
+  is_led_in_terraces: Bool = false,
 }
 
 // Whether these senses hold the flag, the other ducks and the grain just when they're in sight.
 pub spec fn Senses.is_view_from(
   self,
   eye: Vector,
+  hillside: Hillside,
   flag: Flag,
   others: [Neighbor],
   supper: Vector?,
@@ -36,6 +39,7 @@ pub spec fn Senses.is_view_from(
   (if eye.is_within(320.0, flag.at) { identical(@flag, some(flag)) } else { @flag is none })
     and identical(@neighbors, others.filter(other => eye.is_within(90.0, other.at)))
     and (if is_supper_near { identical(@supper, supper) } else { @supper is none })
+    and @is_led_in_terraces == sees_flag_among_terraces(eye, flag, hillside)
 }
 
 pub spec fn Senses.sees_only_weeds_among(self, eye: Vector, weeds: [Weed]) -> Bool {
@@ -54,6 +58,7 @@ spec fn is_weed_in_sight(eye: Vector, weed: Weed) -> Bool {
 // What a duck at `eye` can see, out of all that's on the hillside.
 pub fn senses_at(
   eye: Vector,
+  hillside: Hillside,
   flag: Flag,
   others: [Neighbor],
   weeds: [Weed],
@@ -63,7 +68,7 @@ pub fn senses_at(
   claim every neighbor in result.neighbors { eye.is_within(neighbor_sight, neighbor.at) }
   claim if result.weed is some(at) { eye.is_within(weed_sight, at) }
   claim if result.supper is some(at) { eye.is_within(supper_sight, at) }
-  claim result.is_view_from(eye, flag, others, supper)
+  claim result.is_view_from(eye, hillside, flag, others, supper)
   claim result.sees_only_weeds_among(eye, weeds) and result.misses_no_weed_among(eye, weeds)
 
   near_weeds = weeds.filter(weed => weed.is_growing() and eye.is_within(weed_sight, weed.at))
@@ -72,11 +77,17 @@ pub fn senses_at(
     neighbors: others.filter(other => eye.is_within(neighbor_sight, other.at)),
     weed: near_weeds.min_by(weed => eye.distance_to(weed.at))?.at,
     supper: if supper is some(at) and eye.is_within(supper_sight, at) { at } else { none },
+    is_led_in_terraces: is_led_in_terraces(eye, hillside, flag),
   }
 }
 
 pub fn flag_seen_from(eye: Vector, flag: Flag) -> Flag? {
   if eye.is_within(flag_sight, flag.at) { flag } else { none }
+}
+
+pub fn is_led_in_terraces(eye: Vector, hillside: Hillside, flag: Flag) -> Bool {
+  seen = flag_seen_from(eye, flag) else return false
+  hillside.is_terrace(eye) and hillside.is_terrace(seen.at)
 }
 
 // The way that the duck wants to go. A length of 1 or more means as fast as it can.
@@ -85,7 +96,7 @@ pub fn choose_way(duck: Duck, senses: Senses) -> Vector {
     return (duck.at - flag.at).with_length(3.0) + elbow_room(duck, senses.neighbors) * 2.0
   }
 
-  if senses.supper is some(grain) {
+  if senses.supper is some(grain) and not senses.is_led_in_terraces {
     return (grain - duck.at).with_length(1.6) + elbow_room(duck, senses.neighbors) * 0.4
   }
 
@@ -118,10 +129,33 @@ pub proof fn no_grain_holds_a_duck_that_is_led(
   others: [Neighbor],
   supper: Vector?,
 ) {
-  require senses.is_view_from(duck.at, flag, others, supper)
+  require senses.is_view_from(duck.at, hillside, flag, others, supper)
   require sees_flag_among_terraces(duck.at, flag, hillside)
 
   claim identical(choose_way(duck, senses), choose_way(duck, Senses { ..senses, supper: none }))
+}
+
+// Nothing else keeps a duck from grain that it can see, short of a fright. It goes just as one
+// would that had never seen the flag, weeds or snails.
+pub proof fn grain_draws_every_other_duck(
+  duck: Duck,
+  senses: Senses,
+  hillside: Hillside,
+  flag: Flag,
+  others: [Neighbor],
+  grain: Vector,
+) {
+  require senses.is_view_from(duck.at, hillside, flag, others, grain)
+  require duck.at.is_within(150.0, grain) and not sees_flag_among_terraces(duck.at, flag, hillside)
+  require not (flag.is_flapping and duck.at.is_within(90.0, flag.at))
+
+  claim identical(
+    choose_way(duck, senses),
+    choose_way(Duck(duck.number, duck.temper, duck.at), Senses {
+      neighbors: senses.neighbors,
+      supper: grain,
+    }),
+  )
 }
 
 // Whether the eye is in a terrace, and has the flag in sight over that one or another.

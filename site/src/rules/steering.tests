@@ -1,5 +1,6 @@
 import ./crop { SnailBed }
 import ./duck { Temper }
+import ./hills { Hill }
 import ./vector { Spot }
 
 fn way_of(temper: Temper, senses: Senses) -> Vector {
@@ -41,8 +42,8 @@ test "a duck sees what's near, and the nearest weed that's still growing" {
   eaten = Weed { at: Vector { x: 5.0 }, eaten_at: 1 }
   weeds = [eaten, Weed { at: Vector { x: 40.0 } }, Weed { at: Vector { x: -30.0 } }]
   others = [neighbor_at(89.0), neighbor_at(91.0)]
-  senses =
-    senses_at(Vector {}, Flag { at: Vector { x: 321.0 } }, others, weeds, Vector { x: 149.0 })
+  flag = Flag { at: Vector { x: 321.0 } }
+  senses = senses_at(Vector {}, Hill.steps.hillside(), flag, others, weeds, Vector { x: 149.0 })
   expect senses == Senses {
     neighbors: [neighbor_at(89.0)],
     weed: Vector { x: -30.0 },
@@ -51,4 +52,39 @@ test "a duck sees what's near, and the nearest weed that's still growing" {
 
   expect way_of(:steady, Senses { weed: senses.weed }).x < 0.0
   expect way_of(:steady, senses).x > 1.0
+}
+
+// What a lone duck makes for, at dusk on The Cloud Stairs. There Ginger Terrace runs from x = 160
+// to 620, and down to y = 620, where the pond begins at x = 220.
+fn lure_of(duck_x: Int, duck_y: Int, flag_x: Int, flag_y: Int) -> Str {
+  hillside = Hill.clouds.hillside()
+  duck = Duck(0, :steady, Spot { x: duck_x, y: duck_y }.vector())
+  flag = Flag { at: Spot { x: flag_x, y: flag_y }.vector() }
+  way = choose_way(duck, senses_at(duck.at, hillside, flag, [], [], hillside.gate()))
+  is_toward = [hillside.gate(), flag.at].map(goal => {
+    way.with_length(1.0).is_within(0.001, (goal - duck.at).with_length(1.0))
+  })
+
+  match (is_toward[0], is_toward[1]) {
+    (true, false) => "grain"
+    (false, true) => "flag"
+    else => "neither"
+  }
+}
+
+test lure_of {
+  // The flag is over the duck's own terrace, another, a bank, and the bank above the pond.
+  200, 600, 400, 550 => "flag"
+  200, 600, 300, 400 => "flag"
+  200, 600, 160, 550 => "flag"
+  200, 600, 300, 620 => "flag"
+  // It's over the pond, and over dry land.
+  200, 600, 300, 621 => "grain"
+  200, 600, 159, 550 => "grain"
+  // It's just in sight, and just out of it.
+  200, 600, 519, 600 => "flag"
+  200, 600, 521, 600 => "grain"
+  // The duck is on the bank above the pond, and in the pond.
+  300, 620, 400, 550 => "flag"
+  300, 621, 400, 550 => "grain"
 }
