@@ -69,13 +69,71 @@ test "the browser's own shortcuts don't walk the keeper, or leave a key stuck" {
 
 test "a second finger flaps the flag without moving it" {
   tab = open_game(has_touch: true)
-  finger = bend(Vector { x: 400.0, y: 660.0 })
-  tab.finger_down(canvas, finger.x, finger.y)
+  touch(tab, 400.0, 660.0, 1)
   wait(8s)
-  expect has_ducks_round(tab, 400.0, 660.0)
+  expect has_ducks_round(tab, 400.0, 660.0) and not is_flapping_at(tab, 400.0, 660.0)
   tab.finger_down(canvas, 900.0, 380.0, finger: 2)
   wait(2s)
   expect flag_is_over(tab, "the pond") and not has_ducks_round(tab, 400.0, 660.0)
+  expect is_flapping_at(tab, 400.0, 660.0)
+}
+
+// Leads in the pond, and flaps with a second finger far up the hill. Then the first is lifted, and
+// the second slips a little.
+fn lift_the_leader() -> BrowserTab {
+  tab = open_game(has_touch: true)
+  touch(tab, 400.0, 660.0, 1)
+  wait(3s)
+  touch(tab, 900.0, 500.0, 2)
+  tab.finger_up(finger: 1)
+  second = bend(Vector { x: 900.0, y: 500.0 })
+  tab.finger_move(canvas, second.x + 2.0, second.y, finger: 2)
+  tab
+}
+
+fn touch(tab: BrowserTab, x: F64, y: F64, finger: Int) {
+  point = bend(Vector { x, y })
+  tab.finger_down(canvas, point.x, point.y, finger: finger)
+}
+
+test "lifting two fingers unevenly leaves the flag where it was" {
+  tab = lift_the_leader()
+  tab.finger_up(finger: 2)
+  wait(2s)
+  expect flag_is_over(tab, "the pond") and keeper_is_at(tab, 500.0, 580.0)
+}
+
+test "a finger that's put back leads again, while the second goes on flapping" {
+  set_time_limit(2m)
+  tab = lift_the_leader()
+  wait(1s)
+  expect flag_is_over(tab, "the pond") and is_flapping_at(tab, 400.0, 660.0)
+
+  touch(tab, 600.0, 660.0, 1)
+  wait(2s)
+  expect flag_is_over(tab, "Long Terrace") and is_flapping_at(tab, 600.0, 660.0)
+
+  tab.finger_up(finger: 2)
+  wait(250ms)
+  expect flag_is_over(tab, "Long Terrace") and not is_flapping_at(tab, 600.0, 660.0)
+  far = bend(Vector { x: 900.0, y: 380.0 })
+  tab.finger_move(canvas, far.x, far.y, finger: 1)
+  wait(4s)
+  expect flag_is_over(tab, "Shrine Terrace")
+}
+
+// A flag that's at rest hangs from 56 above the water, give or take 2, and a flapping one dips well
+// below that. This watches the top of its red cloth for a second and a half.
+fn is_flapping_at(tab: BrowserTab, x: F64, y: F64) -> Bool {
+  tops = List.filled_by(6, _ => {
+    wait(250ms)
+    List.filled_by(40, step => 64.0 - F64(step)).first_where(height => {
+      color = color_over(tab, x, y, above: height)
+      color.r > color.g + 120
+    }) else panic("the flag isn't there")
+  })
+
+  tops.any(top => top < 48.0)
 }
 
 // Plumage is warmer in color than the water and its ripples.
