@@ -1,4 +1,5 @@
 // What the player's hands are doing.
+import ./pointers { Pointers }
 import ./rules/day { Controls, Day }
 import ./rules/keeper { Direction }
 import ./rules/route { walk_toward }
@@ -16,25 +17,21 @@ table direction_of(code: Str) -> Direction? {
 const flap_key = "Space"
 
 var held_keys = Set<Text>()
-var is_button_down = false
+var pointing = Pointers()
 
-// The fingers on the screen, in the order that they came. The first one leads.
-var fingers: List<Int> = []
-
-// The place on the hillside that was last pointed at.
-pub var aim: Vector? = none
+pub live aim = @pointing.aim
 
 pub fn controls_for(day: Day) -> Controls {
   Controls {
     walk: walk_for(day),
     aim: @aim,
-    is_flapping: @is_button_down or @fingers.size > 1 or @held_keys.has(flap_key),
+    is_flapping: @pointing.is_flapping() or @held_keys.has(flap_key),
   }
 }
 
 // A touch screen has no keys, so there the keeper walks after the finger.
 fn walk_for(day: Day) -> List<Direction> {
-  if @aim is some(goal) and not @fingers.is_empty() {
+  if @aim is some(goal) and @pointing.leader() is not none {
     return walk_toward(day.hillside, day.keeper.spot, goal)
   }
 
@@ -52,23 +49,12 @@ pub fn press_key(event: KeyEvent) {
 
 pub fn release_key(event: KeyEvent) { @held_keys.swap_remove(event.code) }
 
-pub fn press_pointer(event: PointerEvent, place: Vector) {
-  if event.touch { @fingers.push(event.id) } else { @is_button_down = event.button == 0 }
-  move_pointer(event, place)
-}
-
-pub fn move_pointer(event: PointerEvent, place: Vector) {
-  if not event.touch or @fingers.first() == event.id { @aim = place }
-}
-
-pub fn release_pointer(event: PointerEvent) {
-  if event.touch { @fingers.retain(id => id != event.id) } else { @is_button_down = false }
-}
+pub fn press_pointer(event: PointerEvent, place: Vector) { @pointing.press(event, place) }
+pub fn move_pointer(event: PointerEvent, place: Vector) { @pointing.move(event, place) }
+pub fn release_pointer(event: PointerEvent) { @pointing.release(event) }
 
 // A key or a button that's let go while the game isn't listening is never reported.
 pub fn let_go() {
   @held_keys = Set<Text>()
-  @is_button_down = false
-  @fingers = []
-  @aim = none
+  @pointing = Pointers()
 }

@@ -1,0 +1,29 @@
+// What the mouse and the fingers on the screen are doing.
+import ./rules/vector { Vector }
+
+pub type Pointers {
+  // The place on the hillside that was last pointed at.
+  pub readonly aim: Vector? = none,
+  is_button_down: Bool = false,
+  // The fingers on the screen, in the order that they came. The first one leads.
+  fingers: List<Int> = [],
+}
+
+pub fn Pointers.new() -> Pointers { Pointers {} }
+
+pub fn Pointers.leader(self) -> Int? { @fingers.first() }
+
+pub fn Pointers.is_flapping(self) -> Bool { @is_button_down or @fingers.size > 1 }
+
+pub fn Pointers.press(edit self, event: PointerEvent, place: Vector) {
+  if event.touch { @fingers.push(event.id) } else { @is_button_down = event.button == 0 }
+  @move(event, place)
+}
+
+pub fn Pointers.move(edit self, event: PointerEvent, place: Vector) {
+  if not event.touch or @leader() == event.id { @aim = place }
+}
+
+pub fn Pointers.release(edit self, event: PointerEvent) {
+  if event.touch { @fingers.retain(id => id != event.id) } else { @is_button_down = false }
+}
