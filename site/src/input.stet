@@ -29,9 +29,9 @@ pub fn controls_for(day: Day) -> Controls {
   }
 }
 
-// A touch screen has no keys, so there the keeper walks after the finger.
+// A touch screen has no keys, so there the keeper walks after the finger that's leading.
 fn walk_for(day: Day) -> List<Direction> {
-  if @aim is some(goal) and @pointing.leader() is not none {
+  if @aim is some(goal) and @pointing.leader is not none {
     return walk_toward(day.hillside, day.keeper.spot, goal)
   }
 

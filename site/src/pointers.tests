@@ -34,7 +34,7 @@ test "through any gestures, each finger keeps the job that it came down to do" (
       }
     }
 
-    expect pointers.leader() == Tool.all.first_where(tool => jobs.get(tool) == :lead)?.id
+    expect pointers.leader == Tool.all.first_where(tool => jobs.get(tool) == :lead)?.id
     expect (pointers.aim, pointers.is_flapping()) == (aim, jobs.values().has(:flap))
   }
 }
