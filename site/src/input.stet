@@ -21,21 +21,23 @@ var pointing = Pointers()
 
 pub live aim = @pointing.aim
 
-pub fn controls_for(day: Day) -> Controls {
+pub fn controls_for(day: Day) -> Controls { controls_from(@pointing, @held_keys, day) }
+
+pub fn controls_from(pointers: Pointers, keys: Set<Text>, day: Day) -> Controls {
   Controls {
-    walk: walk_for(day),
-    aim: @aim,
-    is_flapping: @pointing.is_flapping() or @held_keys.has(flap_key),
+    walk: walk_for(pointers, keys, day),
+    aim: pointers.aim,
+    is_flapping: pointers.is_flapping() or keys.has(flap_key),
   }
 }
 
 // A touch screen has no keys, so there the keeper walks after the finger that's leading.
-fn walk_for(day: Day) -> List<Direction> {
-  if @aim is some(goal) and @pointing.leader is not none {
+fn walk_for(pointers: Pointers, keys: Set<Text>, day: Day) -> List<Direction> {
+  if pointers.aim is some(goal) and pointers.leader is not none {
     return walk_toward(day.hillside, day.keeper.spot, goal)
   }
 
-  Direction.all.filter(way => @held_keys.any(code => direction_of(code) == way))
+  Direction.all.filter(way => keys.any(code => direction_of(code) == way))
 }
 
 pub fn press_key(event: KeyEvent) {

@@ -1,5 +1,9 @@
-// What the mouse and the fingers on the screen are doing.
+// What the mouse, the fingers and a pen are doing. A pen that's on the screen counts as a finger.
 import ./rules/vector { Vector }
+
+// The browser's numbers for the mouse's main button or a pen's tip, and for a pen's side button.
+const main_button = 0
+const side_button = 2
 
 pub type Pointers {
   // The place on the hillside that was last pointed at.
@@ -9,6 +13,7 @@ pub type Pointers {
   pub readonly leader: Int? = none,
   flappers: Set<Int> = Set(),
 }
+  claim if @leader is some(id) { not @flappers.has(id) }
 
 pub fn Pointers.new() -> Pointers { Pointers {} }
 
@@ -16,34 +21,33 @@ pub fn Pointers.is_flapping(self) -> Bool { @is_button_down or not @flappers.is_
 
 pub fn Pointers.press(edit self, event: PointerEvent, place: Vector) {
   // A finger comes to lead only by touching the screen while none is leading.
-  claim @leader == (if event.touch and old @leader is none { some(event.id) } else { old @leader })
-  claim if event.touch and @leader != event.id { identical(@aim, old @aim) }
+  spec is_new_leader = lands(event) and old @leader is none and not (old @flappers).has(event.id)
+  claim @leader == (if is_new_leader { some(event.id) } else { old @leader })
+  claim @may_have_aimed(event) or identical(@aim, old @aim)
 
-  if not event.touch {
-    @is_button_down = event.button == 0
-  } else if @leader is none {
-    @leader = event.id
-  } else {
-    @flappers.add(event.id)
+  if is_mouse(event) { @is_button_down = event.button == main_button }
+  if lands(event) and @leader != event.id and not @flappers.has(event.id) {
+    if @leader is none { @leader = event.id } else { @flappers.add(event.id) }
   }
 
-  @move(event, place)
+  @point(event, place)
 }
 
 pub fn Pointers.move(edit self, event: PointerEvent, place: Vector) {
-  // No finger but the leader ever moves the flag.
-  claim @leader == old @leader
-  claim if event.touch and @leader != event.id { identical(@aim, old @aim) }
+  claim is_change_of_tip(event) or @leader == old @leader
+  claim @may_have_aimed(event) or identical(@aim, old @aim)
 
-  if not event.touch or @leader == event.id { @aim = place }
+  if not is_change_of_tip(event) { return @point(event, place) }
+  if event.pressure > 0.0 { @press(event, place) } else { @release(event) }
 }
 
 pub fn Pointers.release(edit self, event: PointerEvent) {
   // Lifting a finger never moves the flag, or hands it to another.
-  claim @leader == (if event.touch and old @leader == event.id { none } else { old @leader })
+  spec is_leader = (event.touch or event.pen) and old @leader == event.id
+  claim @leader == (if is_leader { none } else { old @leader })
   claim identical(@aim, old @aim)
 
-  if not event.touch {
+  if is_mouse(event) {
     @is_button_down = false
   } else if @leader == event.id {
     @leader = none
@@ -51,3 +55,26 @@ pub fn Pointers.release(edit self, event: PointerEvent) {
     @flappers.swap_remove(event.id)
   }
 }
+
+// No finger but the leader ever moves the flag. A pen may do so from the air, while none is
+// leading.
+spec fn Pointers.may_have_aimed(self, event: PointerEvent) -> Bool {
+  if event.pen and @leader is none { return event.pressure == 0.0 and not @flappers.has(event.id) }
+  @leader == event.id or not (event.touch or event.pen)
+}
+
+fn Pointers.point(edit self, event: PointerEvent, place: Vector) {
+  // A pen that was held down through a pause is no longer a flapper, but it still has pressure.
+  is_hovering = event.pen and event.pressure == 0.0 and not @flappers.has(event.id)
+  if is_mouse(event) or @leader == event.id or (is_hovering and @leader is none) { @aim = place }
+}
+
+fn is_mouse(event: PointerEvent) -> Bool { not event.touch and not event.pen }
+
+// Whether this press puts something on the screen. A pen's side button can be pressed in the air.
+fn lands(event: PointerEvent) -> Bool {
+  event.touch or (event.pen and (event.button != side_button or event.pressure > 0.0))
+}
+
+// While a pen's side button is held, the browser reports its tip landing or lifting as a move.
+fn is_change_of_tip(event: PointerEvent) -> Bool { event.pen and event.button == main_button }
