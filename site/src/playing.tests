@@ -6,11 +6,11 @@ import ./rules/vector { Vector }
 pub const canvas = css("#stage")
 
 // In a window of this size, one unit of the picture is one pixel.
-pub fn open_menu(has_touch: Bool = false) -> BrowserTab {
+pub fn open_menu(has_touch: Bool = false, frame_rate: Int = 4) -> BrowserTab {
   tab = open_blank_tab()
   if has_touch { tab.add_touch_screen() }
   tab.resize(1280, 800)
-  tab.set_frame_rate(4)
+  tab.set_frame_rate(frame_rate)
   tab.visit("/")
   tab
 }

@@ -8,29 +8,28 @@ import ./rules/hills { Hill }
 import ./rules/route { walk_toward }
 import ./rules/vector { Vector }
 
-// The tab draws four frames a second.
-const ticks_per_frame = 15
-
 // Each step in Chromium is slow, so the tab lags behind until there's something to do or to see.
 pub type Twin {
   pub readonly day: Day,
   tab: BrowserTab,
+  // How many frames the tab draws in a second, which has to divide its 60 ticks evenly.
+  frame_rate: Int,
   frames_behind: Int = 0,
   aim: Vector? = none,
 }
 
-pub fn Twin.new(hill: Hill) -> Twin {
-  tab = open_menu(has_touch: true)
+pub fn Twin.new(hill: Hill, frame_rate: Int = 4) -> Twin {
+  tab = open_menu(has_touch: true, frame_rate: frame_rate)
   tab.click(hill.title)
-  wait(250ms)
+  wait(1s / frame_rate)
   tab.click("Open the gate")
-  Twin { tab, day: Day(hill) }
+  Twin { tab, frame_rate, day: Day(hill) }
 }
 
 // The tab, once it has caught up. Its bar has the twin's figures, unless the two have drifted
 // apart.
 pub fn Twin.look(edit self) -> BrowserTab {
-  if @frames_behind > 0 { wait(250ms * @frames_behind) }
+  if @frames_behind > 0 { wait(1s * @frames_behind / @frame_rate) }
   @frames_behind = 0
   if @day.phase() == :night { return @tab }
 
@@ -51,11 +50,11 @@ pub fn Twin.lead_to(edit self, place: Vector) {
   loop {
     @look().finger_down(canvas, x, y)
     @aim = goal
-    for _ in 0..4 * ticks_per_frame {
+    for _ in 0..60 {
       @day.advance(Controls { walk: walk_toward(@day.hillside, @day.keeper.spot, goal), aim: goal })
     }
 
-    @frames_behind += 4
+    @frames_behind += @frame_rate
     @look().finger_up()
     if walk_toward(@day.hillside, @day.keeper.spot, goal).is_empty() { return }
     expect @day.phase() != :night
@@ -69,7 +68,7 @@ pub fn Twin.call_home(edit self) {
 }
 
 pub fn Twin.play_for(edit self, seconds: Int) {
-  for _ in 0..seconds * 4 { @play_frame() }
+  for _ in 0..seconds * @frame_rate { @play_frame() }
 }
 
 // Lets the day go on to the first frame in which the condition holds, which has to be before dark.
@@ -81,7 +80,7 @@ pub fn Twin.play_until(edit self, condition: fn(Day) -> Bool) {
 }
 
 fn Twin.play_frame(edit self) {
-  for _ in 0..ticks_per_frame { @day.advance(Controls { aim: @aim }) }
+  for _ in 0..60 / @frame_rate { @day.advance(Controls { aim: @aim }) }
   @frames_behind += 1
 }
 

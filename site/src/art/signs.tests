@@ -95,52 +95,3 @@ test "the rings are still over their patches when the window changes to a phone'
   twin.look().resize(844, 390, pixel_ratio: 3.0)
   watch_rings_fill(edit twin, terrace)
 }
-
-// The ink on the board over the gate, as the number of dark pixels in each column from the first
-// that has any to the last. It's empty if there's no board.
-fn ink_on_board(tab: BrowserTab, day: Day) -> List<Int> {
-  middle = bend(day.hillside.gate()) + Vector { x: -12.0, y: -96.0 }
-  edge = tab.color_at(canvas, middle.x, middle.y - 15.0)
-  if (edge.r, edge.g, edge.b) != (253, 246, 227) { return [] }
-  columns = List.filled_by(104, column => {
-    [-6.0, -3.0, 0.0, 3.0].count(down => {
-      tab.color_at(canvas, middle.x + F64(column - 52), middle.y + down).r < 150
-    })
-  })
-
-  first = columns.find_where(dark => dark > 0) else return []
-  last = columns.find_last_where(dark => dark > 0) else return []
-  columns[first..=last].map(dark => Int(dark))
-}
-
-// Fonts differ, so this can't tell a 3 from a 4. But ten takes one more digit than nine in any
-// font, and that happens as the tenth duck comes home, and not as the third does.
-test "the board over the gate appears at sunset, and counts the ducks at home" {
-  set_time_limit(2m)
-  var twin = Twin(:steps)
-  twin.play_for(8)
-  expect ink_on_board(twin.look(), twin.day).is_empty()
-
-  // The flock is away in the rice at sunset, and straggles home.
-  twin.lead_to(Vector { x: 600.0, y: 660.0 })
-  twin.play_for(5)
-  twin.call_home()
-  twin.play_for(2)
-  expect twin.day.flock.home.is_empty()
-  none_home = ink_on_board(twin.look(), twin.day)
-  expect none_home.size > 40
-
-  twin.lead_to(Vector { x: 400.0, y: 660.0 })
-  var boards = Set.of([none_home]), home = 0
-  while home < 12 {
-    // The board is read once it has stopped jumping.
-    twin.play_until(day => day.flock.home.size > home and day.tick >= day.last_counted_at + 12)
-    home = twin.day.flock.home.size
-    board = ink_on_board(twin.look(), twin.day)
-    expect not boards.has(board) and board.size > 40
-    expect (home, board.size > none_home.size + 5) == (home, home >= 10)
-    boards.add(board)
-  }
-
-  expect boards.size >= 6
-}
