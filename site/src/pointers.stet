@@ -34,7 +34,10 @@ pub fn Pointers.press(edit self, event: PointerEvent, place: Vector) {
 }
 
 pub fn Pointers.move(edit self, event: PointerEvent, place: Vector) {
+  // A pen's tip may take the lead or give it up, but no move hands it from one finger to another.
   claim is_change_of_tip(event) or @leader == old @leader
+  claim @leader == old @leader or @leader is none or old @leader is none
+  claim every id in old @flappers { @leader != id }
   claim @may_have_aimed(event) or identical(@aim, old @aim)
 
   if not is_change_of_tip(event) { return @point(event, place) }
