@@ -155,7 +155,7 @@ test "saved scores that can't be read are passed over" {
     "bests",
     `{"by_hill":{"heron":{"weeds_percent":90,"rice_percent":80,"ducks_out":0}}}`,
   )
-  expect stars_shown(tab) == [0, 2, 0]
+  expect stars_shown(tab) == [0, 2, 0] and tab.texts(css(".stars")) == ["☆☆☆", "★★☆", "☆☆☆"]
   tab.store(:local, "bests", `{"by_hill":{"heron":{"weeds_percent":900}}}`)
   tab.reload()
   expect stars_shown(tab) == [0, 0, 0]

@@ -4,7 +4,7 @@
 }
 
 .stars {
-  color: #d9caa6;
+  color: var(--faint-ink);
   white-space: nowrap;
 }
 

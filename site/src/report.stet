@@ -83,7 +83,7 @@ view Goals(score: Score) {
         }
       }
     >
-      "And so does a full yard."
+      "After the first star, getting every duck home earns another."
     </Goal>
   </ul>
 }

@@ -33,6 +33,9 @@ test "a day in the pond lists every terrace untouched, and earns no star" {
     and tab.has_text(css("h1"), "The weeds won today")
   expect tab.texts(css(".goals b"))
     == ["0% of the weeds eaten", "100% of the rice standing", "Every duck home"]
+  expect tab.texts(css(".stars")) == ["☆☆☆"]
+  expect tab.texts(css(".goals small"))[2]
+    == "After the first star, getting every duck home earns another."
   expect tab.texts(css(".goals .met b")) == ["100% of the rice standing", "Every duck home"]
   expect tab.is_visible("Counted through the gate: 12 of 12") and tab.count(css("#out")) == 0
   expect tab.texts(css(".terrace h2"))
