@@ -47,7 +47,7 @@ dd {
   font-size: 0.75rem;
 }
 
-.ring {
+.note {
   display: flex;
   align-items: center;
   gap: 12px;

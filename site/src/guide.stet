@@ -1,6 +1,6 @@
 // How to play, as it's shown in the menu and during a pause.
 import widgets/shortcuts { KeyCaps }
-import ./pictures { DuckPicture }
+import ./pictures { DuckPicture, SnailPicture, WeedPicture }
 import ./rules/duck { Temper }
 import ./rules/rice { crowd_size }
 
@@ -36,7 +36,15 @@ pub view FieldNotes() {
       <li><DuckPicture temper={temper}/><small>{habit_of(temper)}</small></li>
     }
   </ul>
-  <p class="ring">
+  <p class="note">
+    <WeedPicture/>
+    "Weeds choke the rice. Lead the ducks over them, and they’re eaten."
+  </p>
+  <p class="note">
+    <SnailPicture/>
+    "Ducks sneak back to snails that they’ve seen, unless the flag stays close."
+  </p>
+  <p class="note ring">
     "A ring warns that {crowd_size} or more ducks are lingering. Move them before it fills, and no rice is lost."
   </p>
 }

@@ -63,12 +63,23 @@ h1 i {
   line-height: 1.1;
 }
 
+/* The buttons stay in view in a menu that has to scroll. */
+.ways {
+  position: sticky;
+  bottom: 0;
+  display: grid;
+  background: var(--paper);
+  box-shadow: 0 10px 0 16px var(--paper);
+  clip-path: inset(-6px -16px -26px);
+}
+
 .primary {
   min-height: 46px;
   font-size: 1.1rem;
 }
 
 .sideways {
+  position: relative;
   display: none;
   text-align: center;
 }
@@ -85,7 +96,7 @@ h1 i {
   }
 }
 
-@media (max-height: 600px) and (orientation: landscape) {
+@media (max-height: 760px) and (orientation: landscape) {
   .menu {
     left: 50%;
     translate: -50% -50%;

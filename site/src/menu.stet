@@ -21,9 +21,11 @@ pub view Menu() {
       <div class="hills" role="group" aria-label="Hillside">
         for hill in Hill.all { <HillChoice hill={hill}/> }
       </div>
-      <button class="primary" autofocus on.click={game.start(game.today.hill)}>
-        "Open the gate"
-      </button>
+      <div class="ways">
+        <button class="primary" autofocus on.click={game.start(game.today.hill)}>
+          "Open the gate"
+        </button>
+      </div>
       <small class="sideways">"Turn the screen sideways for bigger ducks."</small>
     </div>
   </section>

@@ -19,6 +19,15 @@ test "the menu offers three hillsides, and starts the one that's chosen" {
   expect tab.texts(css(".hud dd")) == ["2:30", "0%", "100%", "0 out, 24 home"]
 }
 
+test "the menu shows a weed and a snail, and says what each means" {
+  tab = open_menu()
+  flower = tab.color_at(role(:img, "A weed"), 17.0, 17.0)
+  shell = tab.color_at(role(:img, "A snail"), 17.0, 15.0)
+  expect flower.b > flower.g + 50 and flower.r > flower.g and shell.r > shell.g + 50
+  expect tab.has_text(css(".note:has([aria-label='A weed'])"), "Weeds choke the rice")
+  expect tab.has_text(css(".note:has([aria-label='A snail'])"), "Ducks sneak back to snails")
+}
+
 test "the day behind the menu starts over when it ends, and wins the player nothing" {
   set_time_limit(2m)
   tab = open_menu()

@@ -22,7 +22,6 @@ pub view Pause() {
       <h2>"Paused"</h2>
       <guide.Controls/>
       <guide.FieldNotes/>
-      <small>"Ducks sneak back to snails that they’ve seen, unless the flag stays close."</small>
       <div class="row">
         <button class="primary" autofocus on.click={game.resume()}>"Carry on"</button>
         <button on.click={game.start(game.today.hill)}>"Start over"</button>

@@ -3,6 +3,12 @@
   height: 46px;
 }
 
+.find {
+  flex: none;
+  width: 34px;
+  height: 34px;
+}
+
 .stars {
   color: var(--faint-ink);
   white-space: nowrap;

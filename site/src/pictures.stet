@@ -25,6 +25,28 @@ pub view DuckPicture(temper: Temper) {
   ></canvas>
 }
 
+pub view WeedPicture() {
+  <canvas
+    class="find"
+    width="108"
+    height="108"
+    role="img"
+    aria-label="A weed"
+    on.mount={snapshots.paint_weed(element)}
+  ></canvas>
+}
+
+pub view SnailPicture() {
+  <canvas
+    class="find"
+    width="108"
+    height="108"
+    role="img"
+    aria-label="A snail"
+    on.mount={snapshots.paint_snail(element)}
+  ></canvas>
+}
+
 pub view Stars(count: Int) {
   <span class="stars" role="img" aria-label="{count} of 3 stars">
     for star in 1..=3 {

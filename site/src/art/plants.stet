@@ -72,7 +72,7 @@ fn paint_flat_plant(pen: Pen, place: Vector) {
 }
 
 // A weed is a water hyacinth. It shrinks as it's nibbled, and goes with a splash.
-fn paint_weed(pen: Pen, weed: Weed, tick: Int) {
+pub fn paint_weed(pen: Pen, weed: Weed, tick: Int) {
   if weed.eaten_at is some(eaten_at) {
     age = F64(tick - eaten_at) / F64(splash_ticks)
     if age < 1.0 { at_place(pen, weed.at, () => paint_splash(pen, age)) }

@@ -1,10 +1,11 @@
 // Still pictures, for the evening's report and the menu.
 import browser
-import ../rules/crop { Crop }
+import ../rules/crop { Crop, Weed }
 import ../rules/duck { Temper }
 import ../rules/hillside { Area, Plot, wall_height }
 import ../rules/tally { crop_in }
-import ./brush { fill_area, frame }
+import ../rules/vector { Vector }
+import ./brush { Pen, fill_area, frame, oval }
 import ./camera { bend }
 import ./ducks
 import ./plants
@@ -43,4 +44,24 @@ pub fn paint_duck(canvas: HTMLCanvasElement, temper: Temper) {
   pen = canvas.get_context("2d") else return
   frame(pen, Area { left: -17.0, top: -27.0, right: 19.0, bottom: 9.0 })
   ducks.paint_portrait(pen, temper)
+}
+
+pub fn paint_weed(canvas: HTMLCanvasElement) {
+  pen = canvas.get_context("2d") else return
+  weed = Weed { at: Vector {} }
+  paint_puddle(pen, bend(weed.at), 13.0)
+  plants.paint_weed(pen, weed, 0)
+}
+
+pub fn paint_snail(canvas: HTMLCanvasElement) {
+  pen = canvas.get_context("2d") else return
+  paint_puddle(pen, Vector {}, 10.0)
+  plants.paint_snail(pen, 0.0, 0.0)
+}
+
+// Fills the canvas with a round of water, to show a small thing as it looks in the field.
+fn paint_puddle(pen: Pen, middle: Vector, radius: F64) {
+  (x, y) = (middle.x, middle.y)
+  frame(pen, Area { left: x, top: y, right: x, bottom: y }.grown(radius))
+  oval(pen, "#68a6a4", x, y, radius, radius)
 }
