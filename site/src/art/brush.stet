@@ -93,9 +93,11 @@ pub fn direction(angle: F64) -> Vector { Vector { x: angle.cos(), y: angle.sin()
 // A number from 0 to 1 that looks random, but is always the same for one seed.
 pub fn jitter(seed: F64) -> F64 { ((seed * 12.9898).sin() * 43758.5453).floor_mod(1.0) }
 
+pub fn font(size: Int) -> Text { "bold {size}px Georgia, serif" }
+
 // Writes bold text that's centered on a point.
 pub fn write(pen: Pen, text: Str, x: F64, y: F64, size: Int, color: Str) {
-  pen.font = "bold {size}px Georgia, serif"
+  pen.font = font(size)
   pen.text_align = :center
   pen.text_baseline = :middle
   pen.fill_style = color

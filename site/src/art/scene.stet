@@ -9,6 +9,7 @@ import ./brush { Pen, at_place, frame }
 import ./camera { Camera }
 import ./ducks
 import ./herder
+import ./labels
 import ./land
 import ./plants
 import ./signs
@@ -52,6 +53,7 @@ pub fn paint(pen: Pen, view: Area, backdrop: HTMLCanvasElement, day: Day, aim: V
   pen.draw_image(backdrop, view.left, view.top, view.width(), view.height())
   water.paint(pen, day.hillside, hour, seconds)
   plants.paint(pen, day.crop, day.tick)
+  labels.paint(pen, view, day)
   herder.paint_flag_ring(pen, day.flag, F64(day.tick))
   paint_flock(pen, day)
   herder.paint_keeper(pen, day.keeper, day.flag)
