@@ -19,7 +19,6 @@ table verdict(stars: Int) -> Str {
 
 pub view Report(day: Day) {
   live score = score_of(day)
-  live crop_at_dawn = Crop(day.hillside)
 
   // The focus starts on the report and not on a button, which a key that's still held would press.
   <div class="evening" tabindex="-1" autofocus>
@@ -43,7 +42,7 @@ pub view Report(day: Day) {
         <Roll id="out" ducks={day.flock.out}/>
       }
       for terrace in day.hillside.terraces() key terrace.name {
-        <Comparison terrace={terrace} before={@crop_at_dawn} after={day.crop}/>
+        <Comparison terrace={terrace} before={day.dawn.crop} after={day.crop}/>
       }
     </article>
   </div>

@@ -70,7 +70,7 @@ pub fn paint(pen: Pen, view: Area, backdrop: HTMLCanvasElement, day: Day, aim: V
 
 // The ducks lower down the hill are nearer, and so are painted last.
 fn paint_flock(pen: Pen, day: Day) {
-  claim ducks.paint.calls.size == day.hill.ducks
+  claim ducks.paint.calls.size == day.dawn.flock.size
 
   for duck in (day.flock.home + day.flock.out).sorted_by(duck => duck.at.y) {
     is_afloat = day.hillside.is_water(duck.at)
@@ -94,7 +94,7 @@ fn paint_thought(pen: Pen, duck: Duck, day: Day) {
 // After an early call home, the sun hurries to catch up.
 fn hour_of(day: Day) -> F64 {
   by_the_clock =
-    F64(min(day.tick, day.sunset_at)) / F64(day.hill.daylight_seconds * ticks_per_second)
+    F64(min(day.tick, day.sunset_at)) / F64(day.dawn.daylight_seconds() * ticks_per_second)
   since_sunset = F64(max(day.tick - day.sunset_at, 0))
   min(by_the_clock + since_sunset / 120.0, 1.0) + since_sunset / F64(dusk_ticks)
 }

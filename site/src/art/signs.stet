@@ -94,7 +94,7 @@ pub fn paint_count(pen: Pen, day: Day) {
   // The board says how many of the starting flock are no longer out, and nothing else.
   claim write called
   claim before write(text: words) {
-    words == "{day.hill.ducks - day.flock.out.size} of {day.hill.ducks}"
+    words == "{day.dawn.flock.size - day.flock.out.size} of {day.dawn.flock.size}"
   }
 
   jump = 1.0 + 0.25 * max(1.0 - F64(day.tick - day.last_counted_at) / 12.0, 0.0)

@@ -1,5 +1,6 @@
 // One day on a hillside, from the opening of the gate until dark.
 import ./crop { Crop, Footing, beds_at }
+import ./dawn { Dawn }
 import ./duck { Duck, has_forgotten_nothing, has_noticed_all, has_noticed_only, is_of_one_mind }
 import ./flag { Flag }
 import ./flock { Flock, Surroundings, has_gone_its_own_way }
@@ -26,6 +27,7 @@ pub type Phase = daylight | dusk | night
 pub data Controls { walk: List<Direction> = [], aim: Vector? = none, is_flapping: Bool = false }
 
 pub type Day {
+  pub readonly dawn: Dawn,
   pub readonly hill: Hill,
   pub readonly hillside: Hillside,
   pub readonly keeper: Keeper,
@@ -38,30 +40,43 @@ pub type Day {
   // Where the ducks were as each tick began. Only proofs keep this.
   trail: ProofOnly<List<Footing>> = proof_only([]),
 }
-  // Nothing but the ducks has touched the rice: each patch is a new one that has borne them since
-  // dawn, a tick at a time.
-  claim @trail.size == @tick
-  claim every rice in @crop.rice { rice.patch == patch_after(rice.crowds_along(@trail)) }
-  claim @flock.home.size + @flock.out.size == @hill.ducks
+  // Nothing but the ducks has touched the rice: each patch is the dawn's, which has borne them
+  // since, a tick at a time.
+  claim @trail.size == @tick and @crop.rice.size == @dawn.crop.rice.size
+  claim every index, rice in @crop.rice {
+    rice.patch == patch_after(@dawn.crop.rice[index].patch.standing, rice.crowds_along(@trail))
+  }
+  claim @hill == @dawn.hill and @flock.home.size + @flock.out.size == @dawn.flock.size
   claim @hillside.is_bank(@keeper.spot)
   // The sun sets on time or early, and no day goes on for more than 30 seconds after it.
-  claim 0 <= @sunset_at <= @hill.daylight_seconds * 60
+  claim 0 <= @sunset_at <= @dawn.daylight_seconds() * 60
   claim 0 <= @last_counted_at <= @tick <= @sunset_at + 30 * 60
 
+// A single day.
 pub fn Day.new(hill: Hill) -> Day {
   claim result.hill == hill and result.tick == 0 and result.sunset_at == hill.daylight_seconds * 60
-  claim result.flock.out.is_empty()
+  claim result.flock.size == hill.ducks
+    and result.flock.out.is_empty()
     and every duck in result.flock.home { duck.snail_spots.is_empty() }
 
-  hillside = hill.hillside()
+  Day.from(Dawn.first(hill, none))
+}
+
+pub fn Day.from(dawn: Dawn) -> Day {
+  claim identical(result.dawn, dawn) and result.tick == 0
+  claim identical(result.crop, dawn.crop) and identical(result.flock, dawn.flock)
+  claim result.sunset_at == dawn.daylight_seconds() * 60
+
+  hillside = dawn.hill.hillside()
   Day {
-    hill,
+    dawn,
+    hill: dawn.hill,
     hillside,
     keeper: Keeper(hillside),
     flag: Flag { at: hillside.pond().water().at(0.6, 0.5) },
-    flock: Flock(hill.ducks, hillside.gate()),
-    crop: Crop(hillside),
-    sunset_at: hill.daylight_seconds * ticks_per_second,
+    flock: dawn.flock,
+    crop: dawn.crop,
+    sunset_at: dawn.daylight_seconds() * ticks_per_second,
   }
 }
 
@@ -118,7 +133,8 @@ pub fn Day.advance(edit self, controls: Controls) {
 
   claim every index, before in old @crop.rice {
     if @crop.rice[index].patch.standing < before.patch.standing {
-      crowded_under_warning(before.crowds_along(old @trail)) >= 120
+      crowded_under_warning(@dawn.crop.rice[index].patch.standing, before.crowds_along(old @trail))
+        >= 120
     }
   }
 
@@ -142,13 +158,15 @@ pub fn Day.advance(edit self, controls: Controls) {
 
   claim if old @phase() == :night { identical(self, old self) } else { @tick == old @tick + 1 }
   claim @hill == old @hill and identical(@hillside, old @hillside) and @sunset_at == old @sunset_at
+  claim identical(@dawn, old @dawn)
 
   phase = @phase()
   if phase == :night { return }
-  prove every rice in @crop.rice {
-    rice.patch.warned_ticks() <= crowded_under_warning(rice.crowds_along(@trail))
+  prove every index, rice in @crop.rice {
+    rice.patch.warned_ticks()
+      <= crowded_under_warning(@dawn.crop.rice[index].patch.standing, rice.crowds_along(@trail))
   } by {
-    warning_never_runs_fast(rice.crowds_along(@trail))
+    warning_never_runs_fast(@dawn.crop.rice[index].patch.standing, rice.crowds_along(@trail))
   }
 
   @tick += 1

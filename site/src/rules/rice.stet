@@ -15,15 +15,15 @@ const warning_end = passing_ticks + warning_ticks
 // A patch recovers this many times as fast as it tires.
 const recovery_rate = 3
 
-type Plants = Int where 0 <= it <= plants_per_patch
+pub type Plants = Int where 0 <= it <= plants_per_patch
 type Strain = Int where 0 <= it < warning_end + trampling_ticks
 
 pub type Patch { pub readonly standing: Plants = plants_per_patch, strain: Strain = 0 }
 
-pub fn Patch.new() -> Patch {
-  claim result.standing == plants_per_patch and not result.is_warning()
+pub fn Patch.new(standing: Plants = plants_per_patch) -> Patch {
+  claim result.standing == standing and not result.is_warning()
 
-  Patch {}
+  Patch { standing }
 }
 
 // Whether the patch shows its warning ring.
@@ -56,44 +56,51 @@ pub fn Patch.endure(edit self, ducks: Int) {
 
 // Whatever ducks come and go, a plant falls only under a crowd that has already stood there for
 // two whole seconds, with the warning showing all the while.
-pub proof fn only_falls_after_a_warning(history: [Int], ducks: Int) {
-  claim if patch_after(history + [ducks]).standing < patch_after(history).standing {
-    ducks >= 4 and crowded_under_warning(history) >= 120
+pub proof fn only_falls_after_a_warning(at_dawn: Plants, history: [Int], ducks: Int) {
+  claim if patch_after(at_dawn, history + [ducks]).standing
+      < patch_after(at_dawn, history).standing {
+    ducks >= 4 and crowded_under_warning(at_dawn, history) >= 120
   }
 
-  warning_never_runs_fast(history)
+  warning_never_runs_fast(at_dawn, history)
 }
 
 // Nor is the rice safe from ducks: whatever went before, a crowd that stays for a little over three
 // seconds flattens a plant, if there's one left.
-pub proof fn a_crowd_flattens_rice(history: [Int], crowds: [Int]) {
+pub proof fn a_crowd_flattens_rice(at_dawn: Plants, history: [Int], crowds: [Int]) {
   require crowds.size >= 186 and every ducks in crowds { ducks >= 4 }
 
-  claim patch_after(history + crowds).standing < max(patch_after(history).standing, 1)
+  claim patch_after(at_dawn, history + crowds).standing
+    < max(patch_after(at_dawn, history).standing, 1)
 
-  a_crowd_strains_rice(history, crowds)
+  a_crowd_strains_rice(at_dawn, history, crowds)
 }
 
-proof fn a_crowd_strains_rice(history: [Int], crowds: [Int]) {
+proof fn a_crowd_strains_rice(at_dawn: Plants, history: [Int], crowds: [Int]) {
   require every ducks in crowds { ducks >= 4 }
 
-  claim patch_after(history + crowds).standing <= patch_after(history).standing
-  claim patch_after(history + crowds).standing < max(patch_after(history).standing, 1)
-    or patch_after(history + crowds).strain >= crowds.size
+  claim patch_after(at_dawn, history + crowds).standing <= patch_after(at_dawn, history).standing
+  claim patch_after(at_dawn, history + crowds).standing
+      < max(patch_after(at_dawn, history).standing, 1)
+    or patch_after(at_dawn, history + crowds).strain >= crowds.size
 
-  if crowds.size > 0 { a_crowd_strains_rice(history, crowds[..crowds.size - 1]) }
+  if crowds.size > 0 {
+    a_crowd_strains_rice(at_dawn, history, crowds[..crowds.size - 1])
+  }
 }
 
-pub proof fn warning_never_runs_fast(history: [Int]) {
-  claim patch_after(history).warned_ticks() <= crowded_under_warning(history)
+pub proof fn warning_never_runs_fast(at_dawn: Plants, history: [Int]) {
+  claim patch_after(at_dawn, history).warned_ticks() <= crowded_under_warning(at_dawn, history)
 
-  if history.size > 0 { warning_never_runs_fast(history[..history.size - 1]) }
+  if history.size > 0 {
+    warning_never_runs_fast(at_dawn, history[..history.size - 1])
+  }
 }
 
-// What's become of a new patch, given how many ducks were on it at each tick.
-pub spec fn patch_after(history: [Int]) -> Patch {
-  ducks = history.last() else return Patch()
-  patch_after(history[..history.size - 1]).enduring(ducks)
+// What's become of a patch, given its plants at dawn and how many ducks were on it at each tick.
+pub spec fn patch_after(at_dawn: Plants, history: [Int]) -> Patch {
+  ducks = history.last() else return Patch(standing: at_dawn)
+  patch_after(at_dawn, history[..history.size - 1]).enduring(ducks)
 }
 
 pub fn Patch.enduring(self, ducks: Int) -> Patch {
@@ -103,8 +110,8 @@ pub fn Patch.enduring(self, ducks: Int) -> Patch {
 }
 
 // How many ticks have had a crowd since the warning last came on.
-pub spec fn crowded_under_warning(history: [Int]) -> Int {
+pub spec fn crowded_under_warning(at_dawn: Plants, history: [Int]) -> Int {
   ducks = history.last() else return 0
-  if not patch_after(history).is_warning() { return 0 }
-  crowded_under_warning(history[..history.size - 1]) + (if ducks >= 4 { 1 } else { 0 })
+  if not patch_after(at_dawn, history).is_warning() { return 0 }
+  crowded_under_warning(at_dawn, history[..history.size - 1]) + (if ducks >= 4 { 1 } else { 0 })
 }
