@@ -10,10 +10,18 @@ const patch_spacing = 48.0
 
 // A weed takes this many ticks of one duck's nibbling.
 pub const weed_toughness = 42
+
+// Weeds that are this far apart can all be seen.
+pub const weed_spacing = 13.0
+
 const snails_per_bed = 4
 const snail_return_ticks = 600
 
-pub data Rice { at: Vector, patch: Patch }
+// Rice is planted as seedlings, at stage 0, and grows only between the days of a season.
+pub const ripe_stage = 5
+pub type Stage = Int where 0 <= it <= ripe_stage
+
+pub data Rice { at: Vector, patch: Patch, stage: Stage = 0 }
 
 pub data Weed { at: Vector, toughness: Int = weed_toughness, eaten_at: Int? = none }
 
@@ -26,7 +34,7 @@ pub spec fn has_no_new_weeds(before: [Weed], after: [Weed]) -> Bool {
   }
 }
 
-pub data SnailBed { spot: Spot, snails: Int = snails_per_bed, eaten: Int = 0 }
+pub data SnailBed { spot: Spot, snails: Int = snails_per_bed, eaten: Size = 0 }
 
 // Whether these are the same beds as before, with no more snails in any of them.
 pub spec fn has_no_new_snails(before: [SnailBed], after: [SnailBed]) -> Bool {
@@ -70,20 +78,25 @@ fn thickets(water: Area, edit rng: Rng) -> List<Weed> {
   count = (water.width() / 110.0).round().to_int_clamped(1, 100)
   var weeds = List<Weed>()
   for thicket in 0..count {
-    middle =
-      water.at((F64(thicket) + 0.2 + 0.6 * rng.float()) / F64(count), 0.2 + 0.6 * rng.float())
+    middle = thicket_middle(water, thicket, count, edit rng)
     for _ in 0..12 {
       at = middle + Vector { x: rng.normal() * 28.0, y: rng.normal() * 22.0 }
-      has_room = not weeds.any(weed => weed.at.is_within(13.0, at))
-      if has_room
-          and water.covers(at + Vector { y: -4.0 })
-          and water.covers(at + Vector { y: 4.0 }) {
-        weeds.push(Weed { at })
-      }
+      if has_room_for_weed(water, weeds, at, weed_spacing) { weeds.push(Weed { at }) }
     }
   }
 
   weeds
+}
+
+// Each of `count` thickets is somewhere in its own stretch of the water.
+pub fn thicket_middle(water: Area, thicket: Int, count: Int, edit rng: Rng) -> Vector {
+  water.at((F64(thicket) + 0.2 + 0.6 * rng.float()) / F64(count), 0.2 + 0.6 * rng.float())
+}
+
+pub fn has_room_for_weed(water: Area, weeds: [Weed], at: Vector, spacing: F64) -> Bool {
+  water.covers(at + Vector { y: -4.0 })
+    and water.covers(at + Vector { y: 4.0 })
+    and not weeds.any(weed => weed.at.is_within(spacing, at))
 }
 
 // How many of these ducks are on the patch.
