@@ -15,6 +15,7 @@ const names: List<Text> = [
   "Captain", "Mochi", "Ginger", "Pearl", "Rascal", "Barley", "Pepper", "Tofu",
   "Peanut", "Lotus", "Bandit", "Miso", "Thunder", "Cloud", "Biscuit", "Jasmine",
   "Admiral", "Sesame", "Chili", "Dumpling", "Mango", "Whisper", "Scout", "Toffee",
+  "Pip", "Sprout", "Button", "Noodle", "Pebble", "Lychee", "Puddle", "Bean",
 ]
 
 pub const snail_sight = 60.0
@@ -40,6 +41,13 @@ pub type Duck {
 }
 
 pub fn Duck.new(number: Size, temper: Temper, at: Vector) -> Duck { Duck { number, temper, at } }
+
+// The duck after a night's sleep at this place. It's hungry again, and has eaten nothing yet.
+pub fn Duck.waking(self, at: Vector) -> Duck {
+  claim is_of_one_mind(self, result) and identical(result.at, at)
+
+  Duck { number: @number, temper: @temper, at, snail_spots: @snail_spots }
+}
 
 pub fn Duck.name(self) -> Str { names[@number % names.size] }
 

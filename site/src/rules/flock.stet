@@ -36,17 +36,48 @@ pub fn Flock.new(size: Size, gate: Vector) -> Flock {
   claim result.size == size and result.out.is_empty()
 
   var home = List<Duck>()
-  for number in 0..size {
-    home.push(Duck(number, tempers[number % 6], perch(gate, number)))
-  }
-
+  for number in 0..size { home.push(new_duck(number, perch(gate, number, size))) }
   Flock { size, home }
 }
 
-// Where the duck that came home in this place stands in the yard, which fills in rows of six.
-fn perch(gate: Vector, place: Size) -> Vector {
-  stagger = F64(place / 6 % 2) * 11.0
-  gate + Vector { x: -176.0 + F64(place % 6) * 25.0 + stagger, y: -20.0 + F64(place / 6) * 20.0 }
+fn new_duck(number: Size, at: Vector) -> Duck { Duck(number, tempers[number % 6], at) }
+
+// The flock at the next dawn, with this many new ducks in the yard.
+pub fn Flock.overnight(self, hatchlings: Size, gate: Vector) -> Flock {
+  claim result.size == @size + hatchlings and has_slept(self, result)
+
+  // The new ducks come next in the flock's order, and know of no snails.
+  claim every place in @home.size..result.home.size {
+    result.home[place].number == @out.size + place
+      and result.home[place].temper == tempers[(@out.size + place) % 6]
+      and result.home[place].snail_spots.is_empty()
+  }
+
+  size = @size + hatchlings
+  var home = List<Duck>()
+  for place, duck in @home { home.push(duck.waking(perch(gate, place, size))) }
+  for number in @size..size { home.push(new_duck(number, perch(gate, home.size, size))) }
+  Flock { size, home, out: @out.map(duck => duck.waking(duck.at)) }
+}
+
+// Whether every duck is still there with just the memories that it had, in the yard if it was home,
+// and otherwise in the very place where it was.
+pub spec fn has_slept(before: Flock, after: Flock) -> Bool {
+  after.home.size >= before.home.size
+    and after.out.size == before.out.size
+    and (every place, duck in before.home { is_of_one_mind(duck, after.home[place]) })
+    and every index, duck in before.out {
+      is_of_one_mind(duck, after.out[index]) and identical(after.out[index].at, duck.at)
+    }
+}
+
+// Where the duck that came home in this place stands in the yard. It has room for four rows of six,
+// and a larger flock squeezes into five rows of seven.
+fn perch(gate: Vector, place: Size, flock_size: Size) -> Vector {
+  (columns, across, down) = if flock_size <= 24 { (6, 25.0, 20.0) } else { (7, 21.0, 15.0) }
+  (column, row) = (place % columns, place / columns)
+  stagger = F64(row % 2) * 11.0
+  gate + Vector { x: -176.0 + F64(column) * across + stagger, y: -20.0 + F64(row) * down }
 }
 
 // Lets the next duck out, if it has got to the gate.
@@ -81,7 +112,7 @@ pub fn Flock.move_in_yard(edit self, gate: Vector, is_leaving: Bool) {
   first_to_leave = if is_leaving { @home.size - 6 } else { @home.size }
   for place, edit duck in @home {
     duck.waddle_to(
-      if place >= first_to_leave { gate + Vector { x: 14.0 } } else { perch(gate, place) }
+      if place >= first_to_leave { gate + Vector { x: 14.0 } } else { perch(gate, place, @size) }
     )
   }
 }

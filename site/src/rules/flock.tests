@@ -53,3 +53,11 @@ test "shy ducks end up nearer to the middle of a resting flock than bold ones" {
 test "on every hillside, each duck in the roll call has a name of its own" (hill: Hill) {
   expect Set.of(Flock(hill.ducks, gate).home.map(duck => duck.name())).size == hill.ducks
 }
+
+test "new ducks carry on the order of tempers, and have names of their own" (hill: Hill) {
+  var flock = Flock(hill.ducks, gate)
+  for _ in 0..4 { flock = flock.overnight(2, gate) }
+  expect flock.home[hill.ducks..].map(duck => duck.temper)
+    == [:bold, :shy, :steady, :shy, :bold, :steady, :bold, :shy]
+  expect Set.of(flock.home.map(duck => duck.name())).size == hill.ducks + 8
+}
