@@ -1,5 +1,5 @@
 // All that a day starts from.
-import ./crop { Crop }
+import ./crop { Crop, Rice }
 import ./flock { Flock }
 import ./hills { Hill }
 import ./rice { Patch }
@@ -19,6 +19,26 @@ pub type Dawn {
   // No patch starts the day with any strain on it, and so none starts with a warning.
   claim every rice in @crop.rice { rice.patch == Patch(standing: rice.patch.standing) }
 
+// Whatever strain was on the crop has passed by dawn.
+pub fn Dawn.new(hill: Hill, date: Date?, crop: Crop, flock: Flock) -> Dawn {
+  claim result.hill == hill and result.date == date and identical(result.flock, flock)
+  claim identical(result.crop, Crop { ..crop, rice: result.crop.rice })
+  claim has_rested(crop, result.crop)
+
+  rice = crop.rice.map(rice => Rice { ..rice, patch: Patch(standing: rice.patch.standing) })
+  Dawn { hill, date, crop: Crop { ..crop, rice }, flock }
+}
+
+// Whether each patch is where it was, with the same plants at the same stage, and has no warning.
+pub spec fn has_rested(before: Crop, after: Crop) -> Bool {
+  after.rice.size == before.rice.size and every index, rice in before.rice {
+    identical(after.rice[index].at, rice.at)
+      and after.rice[index].stage == rice.stage
+      and after.rice[index].patch.standing == rice.patch.standing
+      and not after.rice[index].patch.is_warning()
+  }
+}
+
 // The dawn of a single day, and of a season's first.
 pub fn Dawn.first(hill: Hill, date: Date?) -> Dawn {
   claim result.hill == hill and result.date == date and result.flock.size == hill.ducks
@@ -27,7 +47,7 @@ pub fn Dawn.first(hill: Hill, date: Date?) -> Dawn {
     and every duck in result.flock.home { duck.snail_spots.is_empty() }
 
   hillside = hill.hillside()
-  Dawn { hill, date, crop: Crop(hillside), flock: Flock(hill.ducks, hillside.gate()) }
+  Dawn(hill, date, Crop(hillside), Flock(hill.ducks, hillside.gate()))
 }
 
 table daylight_percent(date: Date) -> Int {
