@@ -14,7 +14,7 @@ pub const weed_toughness = 42
 // Weeds that are this far apart can all be seen.
 pub const weed_spacing = 13.0
 
-const snails_per_bed = 4
+pub const snails_per_bed = 4
 const snail_return_ticks = 600
 
 // Rice is planted as seedlings, at stage 0, and grows only between the days of a season.

@@ -1,4 +1,5 @@
 // A duck: what it remembers, how it eats and how it moves. How it decides is in steering.stet.
+import json { Json }
 import ./crop { Crop, SnailBed, Weed, has_no_new_snails, has_no_new_weeds }
 import ./hillside { Hillside }
 import ./vector { Spot, Vector }
@@ -39,6 +40,8 @@ pub type Duck {
   contented_for: Int = 0,
   dabbled_for: Int = 0,
 }
+
+pub Duck is Json
 
 pub fn Duck.new(number: Size, temper: Temper, at: Vector) -> Duck { Duck { number, temper, at } }
 

@@ -1,4 +1,5 @@
 // The flock, and the gate that it goes out and comes home by.
+import json { Json }
 import ./crop { Crop, Weed, has_no_new_snails, has_no_new_weeds }
 import ./duck {
   Duck, Temper, has_forgotten_nothing, has_noticed_all, has_noticed_only, is_of_one_mind,
@@ -23,7 +24,9 @@ pub type Flock {
   // They're the same ducks, too. Each is in one place, so none is lost or counted twice.
   claim every number in 0..@size { numbered(@home, number) + numbered(@out, number) == 1 }
 
-spec fn numbered(ducks: [Duck], number: Int) -> Int { ducks.count(duck => duck.number == number) }
+pub Flock is Json
+
+fn numbered(ducks: [Duck], number: Int) -> Int { ducks.count(duck => duck.number == number) }
 
 // Whether each of these ducks is out already, or is one from the yard with its memory intact.
 pub spec fn Flock.could_have_out(self, ducks: [Duck]) -> Bool {

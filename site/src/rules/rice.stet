@@ -1,4 +1,5 @@
 // How young rice stands up to ducks. This is the only file that can flatten a plant.
+import json { Json }
 
 pub const plants_per_patch = 4
 
@@ -19,6 +20,7 @@ pub type Plants = Int where 0 <= it <= plants_per_patch
 type Strain = Int where 0 <= it < warning_end + trampling_ticks
 
 pub type Patch { pub readonly standing: Plants = plants_per_patch, strain: Strain = 0 }
+pub Patch is Json
 
 pub fn Patch.new(standing: Plants = plants_per_patch) -> Patch {
   claim result.standing == standing and not result.is_warning()

@@ -1,5 +1,6 @@
 // A season, as it stands on the evening of its latest day. The next dawn is worked out from this
 // alone, so there's nothing else to save.
+import json { Json }
 import ./crop { Crop }
 import ./dawn { Date, Dawn, has_rested, season_days }
 import ./day { Day }
@@ -29,6 +30,8 @@ pub type Season {
   // Eggs hatch two an evening at most, on the first four, and only with every duck home.
   claim @flock.size <= @hill.ducks + 2 * (@date - 1) and @hatchlings <= 2
   claim @hatchlings == 0 or (@date < 5 and @flock.out.is_empty())
+
+pub Season is Json
 
 // The day that comes next, which is the first if there's no season, and none after the fifth.
 pub fn dawn_after(season: Season?, hill: Hill) -> Dawn? {
