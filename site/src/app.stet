@@ -1,5 +1,6 @@
 // A game in which the player leads a flock of ducks through rice terraces.
 import ./commands
+import ./evening { Evening }
 import ./game
 import ./hud { Hud }
 import ./input
@@ -22,6 +23,7 @@ view Page() {
       :menu => <Menu/>
       :playing | :paused => <Hud/>
       :report => <Report day={game.today}/>
+      :evening => <Evening hill={game.today.hill}/>
     }
     if game.screen == :paused { <Pause/> }
   </main>

@@ -3,14 +3,18 @@ import storage
 import ./input
 import ./rules/bests { Bests }
 import ./rules/cues { counts_of, cues_between }
+import ./rules/dawn { Dawn }
 import ./rules/day { Day }
 import ./rules/hills { Hill }
 import ./rules/old_hand
+import ./rules/season { Season }
 import ./rules/tally { score_of }
 import ./rules/ticker { Ticker }
+import ./seasons
 import ./sounds
 
-pub type Screen = menu | playing | paused | report
+// A single day ends in its report, and a season's day in an evening.
+pub type Screen = menu | playing | paused | report | evening
 
 pub var screen = Screen.menu
 
@@ -26,19 +30,40 @@ pub live best_days = @saved.value
 pub live has_failed_to_save = @saved.has_failed
 pub var is_new_best = false
 
+// Whether the day that has just ended was left out of its season.
+pub var was_day_refused = false
+
 var prefers_stillness = Window.matches_media("(prefers-reduced-motion: reduce)")
 
 pub fn show_menu(hill: Hill) { begin(old_hand.day_under_way(hill), :menu) }
 
-pub fn start(hill: Hill) {
+pub fn start(hill: Hill) { play(Day(hill)) }
+
+pub fn start_over() { play(Day.from(@today.dawn)) }
+
+pub fn start_season(hill: Hill) {
+  seasons.drop(hill)
+  play(Day.from(Dawn.first(hill, 1)))
+}
+
+pub fn continue_season(hill: Hill) {
+  if seasons.on(hill) is some(season) { begin(season.still_life(), :evening) }
+}
+
+pub fn start_next_day(season: Season) {
+  if season.next_dawn() is some(dawn) { play(Day.from(dawn)) }
+}
+
+fn play(take day: Day) {
   sounds.wake()
-  begin(Day(hill), :playing)
+  begin(day, :playing)
 }
 
 fn begin(take first: Day, next: Screen) {
   input.let_go()
   @today = first
   @last_counts = counts_of(@today)
+  @was_day_refused = false
   @screen = next
 }
 
@@ -98,6 +123,12 @@ fn sound_changes() {
 fn end_day() {
   hill = @today.hill
   if @screen == :menu { return show_menu(hill) }
+  if @today.dawn.date is not none {
+    @screen = :evening
+    @was_day_refused = not seasons.record(@today)
+    return
+  }
+
   score = score_of(@today)
   @screen = :report
   @is_new_best = @saved.change(it => it.offer(hill, score))

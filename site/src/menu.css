@@ -57,6 +57,10 @@ h1 i {
   grid-row: 2;
 }
 
+.hills .season {
+  grid-area: 3 / 1;
+}
+
 .hills :global(.stars) {
   justify-self: end;
   font-size: 1.1rem;
@@ -67,15 +71,36 @@ h1 i {
 .ways {
   position: sticky;
   bottom: 0;
-  display: grid;
+  display: flex;
+  gap: 12px;
   background: var(--paper);
   box-shadow: 0 10px 0 16px var(--paper);
   clip-path: inset(-6px -16px -26px);
 }
 
-.primary {
+.ways div {
+  display: grid;
+  flex: auto;
+  grid-auto-flow: column;
+  grid-template-rows: auto auto;
+  gap: 4px;
+}
+
+.ways small {
+  grid-area: 1 / 1 / 2 / 3;
+}
+
+.ways button {
+  grid-row: 2;
   min-height: 46px;
-  font-size: 1.1rem;
+  padding-inline: 8px;
+  font-size: inherit;
+  line-height: 1.1;
+  white-space: normal;
+}
+
+.ways button:only-of-type {
+  grid-column: 1 / 3;
 }
 
 .sideways {

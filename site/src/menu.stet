@@ -2,8 +2,10 @@
 import ./game
 import ./guide
 import ./pictures { Stars }
+import ./rules/dawn { season_days }
 import ./rules/hills { Hill }
 import ./rules/tally { rice_goal, weeding_goal }
+import ./seasons
 
 pub view Menu() {
   <section class="menu paper" aria-label="Menu">
@@ -21,18 +23,33 @@ pub view Menu() {
       <div class="hills" role="group" aria-label="Hillside">
         for hill in Hill.all { <HillChoice hill={hill}/> }
       </div>
-      <div class="ways">
-        <button class="primary" autofocus on.click={game.start(game.today.hill)}>
-          "Open the gate"
-        </button>
-      </div>
+      <WaysToPlay hill={game.today.hill}/>
       <small class="sideways">"Turn the screen sideways for bigger ducks."</small>
     </div>
   </section>
 }
 
+view WaysToPlay(hill: Hill) {
+  live has_season = seasons.on(hill) is not none
+
+  <div class="ways">
+    <div role="group" aria-label="A single day">
+      <small>"A single day"</small>
+      <button class="primary" autofocus on.click={game.start(hill)}>"Open the gate"</button>
+    </div>
+    <div role="group" aria-label="A season">
+      <small>"A season of {season_days} days"</small>
+      if @has_season {
+        <button on.click={game.continue_season(hill)}>"Continue"</button>
+      }
+      <button on.click={game.start_season(hill)}>"New season"</button>
+    </div>
+  </div>
+}
+
 view HillChoice(hill: Hill) {
   live best = game.best_days.on(hill)
+  live days_played = seasons.on(hill)?.date
 
   <button
     class="plain"
@@ -45,6 +62,9 @@ view HillChoice(hill: Hill) {
     <Stars count={@best?.stars() else 0}/>
     if @best is some(best) {
       <small class="best">"{best.weeds_percent}% weeded, {best.rice_percent}% standing"</small>
+    }
+    if @days_played is some(days) {
+      <small class="season">"Season: day {days} of {season_days} done"</small>
     }
   </button>
 }

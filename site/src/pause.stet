@@ -24,7 +24,7 @@ pub view Pause() {
       <guide.FieldNotes/>
       <div class="row">
         <button class="primary" autofocus on.click={game.resume()}>"Carry on"</button>
-        <button on.click={game.start(game.today.hill)}>"Start over"</button>
+        <button on.click={game.start_over()}>"Start over"</button>
         <button class="ghost" on.click={game.show_menu(game.today.hill)}>"Menu"</button>
       </div>
     </div>

@@ -1,6 +1,10 @@
 // Helpers for the page tests.
+import json
 import test_tabs { BrowserTab, TestColor, css, open_blank_tab, wait }
 import ./art/camera { bend }
+import ./rules/hills { Hill }
+import ./rules/save { Save }
+import ./rules/season { Season }
 import ./rules/vector { Vector }
 
 pub const canvas = css("#stage")
@@ -62,3 +66,25 @@ pub fn lead_into_the_rice(tab: BrowserTab) {
   wait(8s)
   point_at(tab, 600.0, 660.0)
 }
+
+// Opens the page in a browser that has this season saved, and goes to its last evening.
+pub fn open_evening(season: Season, has_touch: Bool = false) -> BrowserTab {
+  tab = open_menu(has_touch: has_touch)
+  tab.store(:local, "season-{season.hill.name}", json.encode(Save { season }))
+  reopen(tab, hill: season.hill)
+  tab
+}
+
+pub fn reopen(tab: BrowserTab, hill: Hill = :steps) {
+  tab.reload()
+  tab.click(hill.title)
+  tab.click("Continue")
+}
+
+// Ends a day in which no duck has gone out yet.
+pub fn call_home_at_once(tab: BrowserTab) {
+  tab.click("Call home")
+  wait(3s)
+}
+
+pub fn title_shown(tab: BrowserTab) -> Text { tab.texts(css("h1")).join("|") }

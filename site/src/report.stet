@@ -5,6 +5,7 @@ import ./pictures { DuckPicture, Stars, TerracePicture }
 import ./rules/crop { Crop }
 import ./rules/day { Day }
 import ./rules/duck { Duck }
+import ./rules/flock { Flock }
 import ./rules/hillside { Plot }
 import ./rules/tally {
   Score, crop_in, rice_goal, rice_standing, score_of, snails_eaten, weeding_goal, weeds_eaten,
@@ -20,30 +21,41 @@ table verdict(stars: Int) -> Str {
 pub view Report(day: Day) {
   live score = score_of(day)
 
+  <Sheet>
+    view caption() {
+      <small>"Evening on {day.hill.title}"</small>
+      if game.is_new_best { <span class="badge success">"Your best day here"</span> }
+    }
+    view title() {
+      "{verdict(@score.stars())} " <Stars count={@score.stars()}/>
+    }
+    view choices() { <Choices day={day}/> }
+    if game.has_failed_to_save {
+      <p role="alert">"This browser couldn’t save your stars. They’ll last until you leave."</p>
+    }
+    <Goals score={@score}/>
+    <RollCall flock={day.flock} those_out="Still out, to be fetched by lantern"/>
+    for terrace in day.hillside.terraces() key terrace.name {
+      <Comparison terrace={terrace} before={day.dawn.crop} after={day.crop}>
+        {figures_for(crop_in(terrace, day.crop))}
+      </Comparison>
+    }
+  </Sheet>
+}
+
+// The paper that every kind of report is written on.
+pub view Sheet(caption: view(), title: view(), choices: view(), children: view()) {
   // The focus starts on the report and not on a button, which a key that's still held would press.
   <div class="evening" tabindex="-1" autofocus>
     <article class="paper">
       <header>
         <div>
-          <small>"Evening on {day.hill.title}"</small>
-          if game.is_new_best { <span class="badge success">"Your best day here"</span> }
-          <h1>"{verdict(@score.stars())} " <Stars count={@score.stars()}/></h1>
+          caption()
+          <h1>title()</h1>
         </div>
-        <Choices day={day}/>
+        <div class="row">choices()</div>
       </header>
-      if game.has_failed_to_save {
-        <p role="alert">"This browser couldn’t save your stars. They’ll last until you leave."</p>
-      }
-      <Goals score={@score}/>
-      <h2>"Counted through the gate: {day.flock.home.size} of {day.flock.size}"</h2>
-      <Roll id="home" ducks={day.flock.home}/>
-      if not day.flock.out.is_empty() {
-        <h2>"Still out, to be fetched by lantern: {day.flock.out.size}"</h2>
-        <Roll id="out" ducks={day.flock.out}/>
-      }
-      for terrace in day.hillside.terraces() key terrace.name {
-        <Comparison terrace={terrace} before={day.dawn.crop} after={day.crop}/>
-      }
+      children()
     </article>
   </div>
 }
@@ -51,17 +63,13 @@ pub view Report(day: Day) {
 view Choices(day: Day) {
   live is_time_to_move_on = score_of(day).is_weeded() and day.hill.next() is not none
 
-  <div class="row">
-    <button class="ghost" on.click={game.show_menu(day.hill)}>"Menu"</button>
-    <button class.primary={not @is_time_to_move_on} on.click={game.start(day.hill)}>
-      "Play again"
-    </button>
-    if day.hill.next() is some(next) {
-      <button class.primary={@is_time_to_move_on} on.click={game.start(next)}>
-        "Next hillside"
-      </button>
-    }
-  </div>
+  <button class="ghost" on.click={game.show_menu(day.hill)}>"Menu"</button>
+  <button class.primary={not @is_time_to_move_on} on.click={game.start(day.hill)}>
+    "Play again"
+  </button>
+  if day.hill.next() is some(next) {
+    <button class.primary={@is_time_to_move_on} on.click={game.start(next)}>"Next hillside"</button>
+  }
 }
 
 view Goals(score: Score) {
@@ -97,6 +105,15 @@ view Goal(is_met: Bool, result: Str, children: view()) {
   </li>
 }
 
+pub view RollCall(flock: Flock, those_out: Str) {
+  <h2>"Counted through the gate: {flock.home.size} of {flock.size}"</h2>
+  <Roll id="home" ducks={flock.home}/>
+  if not flock.out.is_empty() {
+    <h2>"{those_out}: {flock.out.size}"</h2>
+    <Roll id="out" ducks={flock.out}/>
+  }
+}
+
 view Roll(id: Literal, ducks: List<Duck>) {
   <ol id={id} class="roll">
     for place, duck in ducks key duck.number {
@@ -109,17 +126,17 @@ view Roll(id: Literal, ducks: List<Duck>) {
   </ol>
 }
 
-view Comparison(terrace: Plot, before: Crop, after: Crop) {
-  crop = crop_in(terrace, after)
-  weeds = weeds_eaten(crop)
-  rice = rice_standing(crop)
+// What a day has done to one terrace's crop.
+pub fn figures_for(crop: Crop) -> Text {
+  (weeds, rice) = (weeds_eaten(crop), rice_standing(crop))
+  "{weeds.part} of {weeds.whole} weeds eaten, {rice.part} of {rice.whole} plants standing, "
+    + "{snails_eaten(crop).with_noun("snail", "snails")} caught"
+}
 
+pub view Comparison(terrace: Plot, before: Crop, after: Crop, children: view()) {
   <section class="terrace">
     <h2>{terrace.name}</h2>
-    <p>
-      "{weeds.part} of {weeds.whole} weeds eaten, {rice.part} of {rice.whole} plants standing, "
-      "{snails_eaten(crop).with_noun("snail", "snails")} caught"
-    </p>
+    <p>children()</p>
     <figure>
       <TerracePicture terrace={terrace} crop={before} label="{terrace.name} before"/>
       <figcaption>"Before"</figcaption>

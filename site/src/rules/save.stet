@@ -27,7 +27,7 @@ pub fn Save.hatch(edit self) {
 }
 
 // Reads a save, unless it's nonsense, or has a season that doesn't fit the hillside.
-pub fn read(hill: Hill, text: Str) -> Save? {
+pub fn read_save(hill: Hill, text: Str) -> Save? {
   save = try json.try_decode<Save>(text)
   if save.season is some(season) and not fits(season, hill) { none } else { save }
 }

@@ -1,5 +1,4 @@
 import ./day { Controls }
-import ./keeper { Direction }
 import ./old_hand
 import ./season { after, after_catching, day_left_out, tomorrow }
 import ./vector { Spot, Vector }
@@ -8,7 +7,7 @@ import ./flock { Flock }
 import ./duck { Temper }
 
 fn reopened(save: Save, hill: Hill) -> Save {
-  read(hill, json.encode(save)) else panic("unreadable")
+  read_save(hill, json.encode(save)) else panic("unreadable")
 }
 
 type Seconds = Int where 0 <= it <= 20
@@ -64,9 +63,9 @@ test "any season reads back as it was saved, and its nights cost no plant, duck 
 test "a save that's nonsense, or that doesn't fit its hillside, can't be read" {
   first = after_catching(none, 20)
   text = json.encode(Save { season: after(first, day_left_out(tomorrow(first))) })
-  expect read(:steps, text) is not none and read(:heron, text) is none
+  expect read_save(:steps, text) is not none and read_save(:heron, text) is none
   for nonsense in ["", "ducks", "[]", `{"season":7}`, `{"season":{}}`, text[..text.size - 1]] {
-    expect read(:steps, nonsense) is none
+    expect read_save(:steps, nonsense) is none
   }
 
   for (right, wrong) in [
@@ -81,7 +80,7 @@ test "a save that's nonsense, or that doesn't fit its hillside, can't be read" {
     (`"eaten":0`, `"eaten":72057594037927935`),
     (`"at":{"x":`, `"at":{"x":9`),
   ] {
-    expect (wrong, text.contains(right), read(:steps, text.replace(right, wrong)))
+    expect (wrong, text.contains(right), read_save(:steps, text.replace(right, wrong)))
       == (wrong, true, none)
   }
 }

@@ -56,6 +56,12 @@ pub fn Season.next_dawn(self) -> Dawn? {
   Dawn(@hill, @date + 1, crop, @flock.overnight(@hatchlings, hillside.gate()))
 }
 
+// A day that's never played, to show the crop and the flock behind a report that's been reopened.
+pub fn Season.still_life(self) -> Day {
+  crop = Crop { ..@crop, weeds: @crop.weeds.filter(weed => weed.is_growing()) }
+  Day.from(Dawn(@hill, @date, crop, @flock))
+}
+
 pub fn Season.is_over(self) -> Bool { @date == season_days }
 
 // The season with one more day in it. That's none unless the day has ended, and began at the
