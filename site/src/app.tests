@@ -53,11 +53,11 @@ const everything = css("body *:not(main, #stage, .floating-backdrop)")
 // These sizes are on each side of the style sheet's limits. The first advice is the longest.
 test "in any window, nothing is over a ring, even with a tooltip up and no room to save" {
   set_time_limit(4m)
-  has_touch = each(false, true)
+  (has_touch, start) = (each(false, true), each("Open the gate", "New season"))
   tab = open_menu(has_touch: has_touch)
   tab.set_storage_full(true)
   tab.click("The Cloud Stairs")
-  tab.click("Open the gate")
+  tab.click(start)
   tab.click("Mute")
   for height in [521, 520, 421, 420, 320, 289, 288, 261, 260, 220, 200, 120] {
     // Each tooltip takes a moment of the day, so start again before the advice changes.

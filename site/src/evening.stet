@@ -3,7 +3,7 @@ import ./game
 import ./report { Comparison, RollCall, Sheet, figures_for }
 import ./rules/crop { ripe_stage }
 import ./rules/dawn { season_days }
-import ./rules/growth { is_clean, most_weeds_to_grow, weeds_left }
+import ./rules/growth { clean_terraces, is_clean, most_weeds_to_grow, weeds_left }
 import ./rules/harvest { stage_of }
 import ./rules/hills { Hill }
 import ./rules/hillside { Plot }
@@ -58,7 +58,7 @@ view DayReport(season: Season) {
 
 fn growth_in(season: Season) -> Text {
   hillside = season.hill.hillside()
-  grew = hillside.terraces().filter(terrace => is_clean(terrace, season.crop))
+  grew = clean_terraces(hillside, season.crop)
   rule = "It grows where {most_weeds_to_grow} weeds or fewer are left."
   if grew.is_empty() { return "No rice grew today. {rule}" }
   if grew.size == hillside.terraces().size { return "The rice grew in every terrace." }

@@ -1,5 +1,5 @@
 import test_tabs { css, wait }
-import ./playing { call_home_at_once, open_menu, reading, reopen, title_shown }
+import ./playing { call_home_at_once, open_menu, reopen, title_shown }
 
 with test_tabs
 
@@ -10,7 +10,9 @@ test "five days of calling home at once get shorter and weedier, and speak of no
   tab.click("New season")
   for index, daylight in ["1:30", "1:21", "1:12", "1:03", "0:54"] {
     if index > 0 { tab.click("Next day") }
-    expect reading(tab, "clock") == daylight and reading(tab, "ducks") == "0 out, 12 home"
+    expect tab.texts(css(".hud dd"))
+      == [daylight, "{index + 1} of 5", "0 of 4", "100%", "0 out, 12 home"]
+    expect tab.count(css(".gauge")) == 0
     call_home_at_once(tab)
     expect title_shown(tab) == "Day {index + 1} of 5"
     expect tab.is_visible("Counted through the gate: 12 of 12")

@@ -2,6 +2,7 @@
 import widgets/shortcuts { KeyCaps }
 import ./pictures { DuckPicture, SnailPicture, WeedPicture }
 import ./rules/duck { Temper }
+import ./rules/growth { most_weeds_to_grow }
 import ./rules/rice { crowd_size }
 
 table habit_of(temper: Temper) -> Str {
@@ -38,7 +39,8 @@ pub view FieldNotes() {
   </ul>
   <p class="note">
     <WeedPicture/>
-    "Weeds choke the rice. Lead the ducks over them, and they’re eaten."
+    "Weeds choke the rice, so lead the ducks to them. "
+    "In a season, a terrace grows if {most_weeds_to_grow} or fewer are left."
   </p>
   <p class="note">
     <SnailPicture/>

@@ -64,6 +64,15 @@ dd {
   width: 3.6rem;
 }
 
+/* Together these take no more room than the two gauges that they replace. */
+#day, #clean, #standing {
+  white-space: nowrap;
+}
+
+#standing {
+  width: 3rem;
+}
+
 .gauge {
   position: relative;
   width: 60%;
@@ -149,6 +158,10 @@ p.urgent {
 
   #clock {
     width: 3.2rem;
+  }
+
+  #standing {
+    width: 2.2rem;
   }
 
   .gauge {

@@ -3,6 +3,8 @@ import icons { Icon }
 import widgets/tooltips
 import ./game
 import ./rules/advice { Advice, advice_for }
+import ./rules/dawn { Date, season_days }
+import ./rules/growth { clean_terraces, most_weeds_to_grow }
 import ./rules/tally { rice_goal, score_of, weeding_goal }
 import ./sounds
 
@@ -20,8 +22,12 @@ pub view Hud() {
           </dt>
           <dd>{minutes_and_seconds(game.today.seconds_left())}</dd>
         </div>
-        <Gauge id="weeds" label="Weeds eaten" percent={@score.weeds_percent} goal={weeding_goal}/>
-        <Gauge id="rice" label="Rice standing" percent={@score.rice_percent} goal={rice_goal}/>
+        if game.today.dawn.date is some(date) {
+          <SeasonReadings date={date} rice_percent={@score.rice_percent}/>
+        } else {
+          <Gauge id="weeds" label="Weeds eaten" percent={@score.weeds_percent} goal={weeding_goal}/>
+          <Gauge id="rice" label="Rice standing" percent={@score.rice_percent} goal={rice_goal}/>
+        }
         <div id="ducks">
           <dt>"Ducks"</dt>
           <dd>"{game.today.flock.out.size} out, {game.today.flock.home.size} home"</dd>
@@ -32,6 +38,24 @@ pub view Hud() {
     <p role="status" class.urgent={@advice is :crowding(_)}>{words_for(@advice)}</p>
     <tooltips.Tooltips/>
   </header>
+}
+
+// A season's day has no stars, and so none of the gauges that mark their goals.
+view SeasonReadings(date: Date, rice_percent: Int) {
+  live clean = clean_terraces(game.today.hillside, game.today.crop).size
+
+  <div id="day">
+    <dt>"Day"</dt>
+    <dd>"{date} of {season_days}"</dd>
+  </div>
+  <div id="clean">
+    <dt>"Clean terraces"</dt>
+    <dd>"{@clean} of {game.today.hillside.terraces().size}"</dd>
+  </div>
+  <div id="standing">
+    <dt>"Rice"</dt>
+    <dd>"{rice_percent}%"</dd>
+  </div>
 }
 
 view Buttons(can_call_home: Bool) {
@@ -95,5 +119,7 @@ fn words_for(advice: Advice) -> Text {
     :learn_controls => "Walk the banks, and lead the flock out of the pond with the flag."
     :well_weeded => "That’s enough for a star. Weed on, or call them home."
     :keep_moving => "Lead them over the purple weeds, and keep them moving."
+    :all_clean => "Every terrace will grow. Weed on, or call them home."
+    :weed_to_grow => "A terrace grows tonight if it has {most_weeds_to_grow} weeds or fewer."
   }
 }

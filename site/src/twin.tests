@@ -2,10 +2,12 @@
 // duck and warning is, so a test can look for each of them in the picture.
 import test_tabs { BrowserTab, wait }
 import ./art/camera { Camera, bend, unbend }
-import ./playing { canvas, open_menu, reading }
+import ./playing { canvas, open_evening, open_menu, reading }
 import ./rules/day { Controls, Day }
 import ./rules/hills { Hill }
 import ./rules/route { walk_toward }
+import ./rules/season { Season, tomorrow }
+import ./rules/tally { crop_in }
 import ./rules/vector { Vector }
 
 // Each step in Chromium is slow, so the tab lags behind until there's something to do or to see.
@@ -26,6 +28,13 @@ pub fn Twin.new(hill: Hill, frame_rate: Int = 4) -> Twin {
   Twin { tab, frame_rate, day: Day(hill) }
 }
 
+// The next day of a season that the browser has saved.
+pub fn twin_after(season: Season) -> Twin {
+  tab = open_evening(season, has_touch: true)
+  tab.click("Next day")
+  Twin { tab, frame_rate: 4, day: Day.from(tomorrow(season)) }
+}
+
 // The tab, once it has caught up. Its bar has the twin's figures, unless the two have drifted
 // apart.
 pub fn Twin.look(edit self) -> BrowserTab {
@@ -37,8 +46,18 @@ pub fn Twin.look(edit self) -> BrowserTab {
   eaten = crop.weeds.count(weed => weed.eaten_at is not none)
   standing = crop.rice.sum(rice => Int(rice.patch.standing))
   expect reading(@tab, "ducks") == "{flock.out.size} out, {flock.home.size} home"
-  expect reading(@tab, "weeds") == "{eaten * 100 / crop.weeds.size}%"
-  expect reading(@tab, "rice") == "{standing * 25 / crop.rice.size}%"
+  if @day.dawn.date is some(date) {
+    terraces = @day.hillside.terraces()
+    clean =
+      terraces.count(plot => crop_in(plot, crop).weeds.count(weed => weed.eaten_at is none) < 6)
+    expect reading(@tab, "day") == "{date} of 5"
+    expect reading(@tab, "clean") == "{clean} of {terraces.size}"
+    expect reading(@tab, "standing") == "{standing * 25 / crop.rice.size}%"
+  } else {
+    expect reading(@tab, "weeds") == "{eaten * 100 / crop.weeds.size}%"
+    expect reading(@tab, "rice") == "{standing * 25 / crop.rice.size}%"
+  }
+
   @tab
 }
 

@@ -1,6 +1,8 @@
 import test_tabs { BrowserTab, TestColor, wait }
 import ../playing { color_over, open_menu }
 import ../rules/hills { Hill }
+import ../rules/season { after_weeding }
+import ../twin { twin_after }
 
 with test_tabs
 
@@ -26,4 +28,25 @@ test "every terrace has a label with writing on it, and the pond has none" {
   }
 
   expect colors_on_wall(tab, hill.hillside().pond()).count(is_paper) < 10
+}
+
+fn is_green(color: TestColor) -> Bool { color.g > color.r + 30 and color.g > 220 }
+
+test "in a season, a label turns green once five weeds or fewer are left" {
+  set_time_limit(2m)
+  var twin = twin_after(after_weeding(none, [0, 0, 0, 0]))
+  [shrine, _, _, long] = twin.day.hillside.terraces().map(plot => plot) else panic("other terraces")
+  twin.play_for(6)
+  while weeds_left(long, twin.day.crop) > 5 {
+    tab = twin.look()
+    expect colors_on_wall(tab, long).count(is_green) == 0
+    weed = twin.day.crop.weeds.first_where(weed => weed.is_growing() and long.covers(weed.at))
+    twin.lead_to(weed?.at else panic("no weed"))
+  }
+
+  twin.lead_to(twin.day.hillside.gate())
+  twin.play_for(8)
+  tab = twin.look()
+  expect colors_on_wall(tab, long).count(is_green) >= 20
+  expect colors_on_wall(tab, shrine).count(is_green) == 0
 }

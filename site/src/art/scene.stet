@@ -42,6 +42,10 @@ pub fn paint(pen: Pen, view: Area, backdrop: HTMLCanvasElement, day: Day, aim: V
   claim paint_flock called
   claim before paint_flock(_, shown) { identical(shown, day) }
 
+  // It has the terraces' labels.
+  claim labels.paint called
+  claim before labels.paint(_, _, labeled) { identical(labeled, day) }
+
   // From sunset on, it has the board over the gate.
   claim if day.phase() != :daylight { signs.paint_count called }
   claim before signs.paint_count(_, counted) { identical(counted, day) }

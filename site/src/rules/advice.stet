@@ -1,5 +1,6 @@
 // The one thing that the keeper most needs to know just now.
 import ./day { Day, ticks_per_second }
+import ./growth { clean_terraces }
 import ./rice { warning_ticks }
 import ./steering { flag_seen_from }
 import ./tally { score_of }
@@ -14,8 +15,13 @@ pub type Advice =
   | learn_controls
   | well_weeded
   | keep_moving
+  | all_clean
+  | weed_to_grow
 
 pub fn advice_for(day: Day) -> Advice {
+  // This is the advice that speaks of a star, and a season's days have none.
+  claim if result == :well_weeded { day.dawn.date is none }
+
   if crowded_terrace(day) is some(name) { return :crowding(name) }
   if day.phase() != :daylight {
     return if day.flock.out.is_empty() { :all_home } else { :lead_home(day.flock.out.size) }
@@ -24,6 +30,11 @@ pub fn advice_for(day: Day) -> Advice {
   strays = day.flock.out.count(duck => flag_seen_from(duck.at, day.flag) is none)
   if strays > 0 { return :fetch_strays(strays) }
   if day.tick < first_lesson_ticks { return :learn_controls }
+  if day.dawn.date is not none {
+    is_all_clean = clean_terraces(day.hillside, day.crop).size == day.hillside.terraces().size
+    return if is_all_clean { :all_clean } else { :weed_to_grow }
+  }
+
   if score_of(day).is_weeded() { :well_weeded } else { :keep_moving }
 }
 

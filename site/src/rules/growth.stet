@@ -21,6 +21,10 @@ pub fn is_clean(terrace: Plot, crop: Crop) -> Bool {
   weeds_left(terrace, crop) <= most_weeds_to_grow
 }
 
+pub fn clean_terraces(hillside: Hillside, crop: Crop) -> List<Plot> {
+  hillside.terraces().filter(terrace => is_clean(terrace, crop))
+}
+
 // The crop once its day has ended.
 pub fn grown(crop: Crop, hillside: Hillside) -> Crop {
   claim identical(result, Crop { ..crop, rice: result.rice }) and result.rice.size == crop.rice.size
@@ -34,7 +38,7 @@ pub fn grown(crop: Crop, hillside: Hillside) -> Crop {
       == rice.stage + (if is_in_clean_terrace(rice, hillside, crop) { 1 } else { 0 })
   }
 
-  clean = hillside.terraces().filter(terrace => is_clean(terrace, crop))
+  clean = clean_terraces(hillside, crop)
   Crop {
     ..crop,
     rice: crop.rice.map(rice => {

@@ -1,6 +1,6 @@
 import ./day { Controls }
 import ./duck { Temper }
-import ./growth { weeds_left }
+import ./growth { weeded_to, weeds_left }
 import ./tally { crop_in, rice_standing }
 import ./vector { Vector }
 
@@ -24,6 +24,16 @@ pub fn after(season: Season?, day: Day) -> Season {
 pub fn after_catching(season: Season?, snails: Size, hill: Hill = :steps) -> Season {
   evening = after(season, idle_day(tomorrow(season, hill: hill)))
   Season { ..evening, snails: evening.snails + snails }
+}
+
+// Likewise on Grandmother's Steps, as if it had left only this many weeds in each terrace.
+pub fn after_weeding(season: Season?, left: [Int]) -> Season {
+  evening = after_catching(season, 0)
+  hillside = Hill.steps.hillside()
+  Season {
+    ..evening,
+    crop: growth.grown(weeded_to(evening.crop_at_dawn, hillside, left), hillside),
+  }
 }
 
 test "a season of calling home at once chokes every terrace, and no rice grows or falls" {
