@@ -1,5 +1,10 @@
 import test_tabs { css, wait }
-import ./playing { call_home_at_once, open_menu, reopen, title_shown }
+import ./art/plants { colors_of_a_patch, is_leaf }
+import ./report { colors_in, flowers_of, is_purple, is_straw, roots_of }
+import ./rules/crop { Crop }
+import ./rules/rice { Patch }
+import ./rules/season { after_weeding, tomorrow, with_crop }
+import ./playing { open_evening, call_home_at_once, open_menu, reopen, title_shown }
 
 with test_tabs
 
@@ -39,4 +44,36 @@ test "the menu shows a season that's under way, and continuing opens its last ev
   expect tab.has_text("Heron Hill", "Season: day 1")
   reopen(tab, hill: :heron)
   expect tab.screen() == report
+}
+
+test "with 0, 5, 6 and 16 weeds left, two terraces grow, and the next dawn's pictures show it" {
+  set_time_limit(2m)
+  weeded = after_weeding(none, [0, 5, 6, 16])
+  var crop = copy weeded.crop
+  crop.rice[crop.rice.size - 1].patch = Patch(standing: 1)
+  season = with_crop(weeded, crop)
+  tab = open_evening(season)
+  expect tab.has_text(css("#growth"), "The rice grew in Shrine Terrace, Banana Terrace. ")
+  expect tab.texts(css(".terrace b")) == [
+    "Grew to stage 1 of 5",
+    "Grew to stage 1 of 5",
+    "Stayed at stage 0 of 5, with 6 weeds left",
+    "Stayed at stage 0 of 5, with 16 weeds left",
+  ]
+
+  terraces = season.hill.hillside().terraces().map(terrace => terrace)
+  seedlings = colors_of_a_patch(tab, terraces[0], "before").count(is_leaf)
+  tab.click("Next day")
+  call_home_at_once(tab)
+  for index, terrace in terraces {
+    at_dawn = crop_in(terrace, tomorrow(season).crop)
+    weeds = [20, 30, 32, 50][index]
+    expect tab.texts(css(".terrace p"))[index].contains("0 of {weeds} weeds eaten")
+    expect colors_in(tab, terrace, "before", flowers_of(at_dawn)).count(is_purple) == weeds
+  }
+
+  expect colors_of_a_patch(tab, terraces[0], "before").count(is_leaf) > seedlings + 15
+  last_patch = Crop { rice: [crop.rice[crop.rice.size - 1]] }
+  expect colors_in(tab, terraces[3], "before", roots_of(last_patch)).map(is_straw)
+    == [true, true, true, false]
 }

@@ -66,7 +66,7 @@ test "the roll call names each duck once, and its figures agree with the terrace
 }
 
 // The colors at these places in the picture of a terrace, either "before" or "after".
-fn colors_in(tab: BrowserTab, terrace: Plot, time: Str, places: [Vector]) -> List<TestColor> {
+pub fn colors_in(tab: BrowserTab, terrace: Plot, time: Str, places: [Vector]) -> List<TestColor> {
   (picture, view) = (role(:img, "{terrace.name} {time}"), view_of(terrace))
   zoom = tab.bounding_box(picture).width / view.width()
   places.map(place => {
@@ -75,16 +75,18 @@ fn colors_in(tab: BrowserTab, terrace: Plot, time: Str, places: [Vector]) -> Lis
   })
 }
 
-fn flowers_of(crop: Crop) -> List<Vector> { crop.weeds.map(weed => weed.at - Vector { y: 1.0 }) }
+pub fn flowers_of(crop: Crop) -> List<Vector> {
+  crop.weeds.map(weed => weed.at - Vector { y: 1.0 })
+}
 
-fn roots_of(crop: Crop) -> List<Vector> {
+pub fn roots_of(crop: Crop) -> List<Vector> {
   crop.rice.flat_map(plant_places).map(place => place + Vector { x: -7.0, y: 3.0 })
 }
 
-fn is_purple(color: TestColor) -> Bool { color.b > color.g + 15 and color.r > color.g }
+pub fn is_purple(color: TestColor) -> Bool { color.b > color.g + 15 and color.r > color.g }
 
 // This is the mud and straw of a flattened plant, and not a snail's orange or cream.
-fn is_straw(color: TestColor) -> Bool { 20 <= color.r - color.g <= 30 and 60 <= color.b <= 110 }
+pub fn is_straw(color: TestColor) -> Bool { 20 <= color.r - color.g <= 30 and 60 <= color.b <= 110 }
 
 test "the pictures of a terrace show the weeds and the flattened rice that its figures give" {
   set_time_limit(2m)

@@ -1,7 +1,7 @@
 // The rice, the weeds and the snails.
 import browser
 import math { tau }
-import ../rules/crop { Crop, Rice, SnailBed, Weed, weed_toughness }
+import ../rules/crop { Crop, Rice, SnailBed, Stage, Weed, weed_toughness }
 import ../rules/vector { Vector }
 import ./brush { Pen, at_place, direction, fill, jitter, line, oval, stroke, trace_oval }
 import ./camera { bend }
@@ -10,6 +10,18 @@ import ./camera { bend }
 const plant_offsets = [(12.0, 12.0), (-12.0, -12.0), (-12.0, 12.0), (12.0, -12.0)]
 
 const splash_ticks = 28
+
+// How rice looks. Its height and its blades' breadth are multiples of a seedling's.
+data Look { height: F64, breadth: F64, dark: Literal, light: Literal, ears: Literal? = none }
+
+table look_of(stage: Stage) -> Look {
+  0    => Look { height: 1.0, breadth: 1.0, dark: "#2f7d32", light: "#b2e650" }
+  1    => Look { height: 1.25, breadth: 1.25, dark: "#2b7a30", light: "#8fdc48" }
+  2    => Look { height: 1.45, breadth: 1.6, dark: "#22702e", light: "#62c440" }
+  3    => Look { height: 1.65, breadth: 2.0, dark: "#175c2a", light: "#3ea63c" }
+  4    => Look { height: 1.65, breadth: 2.0, dark: "#38722a", light: "#7fb238", ears: "#e2f2a6" }
+  else => Look { height: 1.65, breadth: 2.0, dark: "#87801f", light: "#c4b236", ears: "#ffd23c" }
+}
 
 pub fn paint(pen: Pen, crop: Crop, tick: Int) {
   for rice in crop.rice { paint_patch(pen, rice, F64(tick)) }
@@ -39,19 +51,38 @@ fn paint_patch(pen: Pen, rice: Rice, time: F64) {
   tremble = if rice.patch.is_warning() { 2.0 * (time * 0.7).sin() } else { 0.0 }
   lean = 1.0 + 2.0 * (time / 34.0 - rice.at.x / 90.0).sin() + tremble
   roots = places[flattened..].map(bend)
-  paint_blades(pen, "#2f7d32", roots, [(lean - 10.0, 12.0), (lean + 9.5, 13.0), (lean, 22.0)])
-  paint_blades(pen, "#b2e650", roots, [(lean - 5.0, 19.0), (lean + 4.5, 18.0)])
+  look = look_of(rice.stage)
+  paint_blades(pen, look.dark, look, roots, [(lean - 10.0, 12.0), (lean + 9.5, 13.0), (lean, 22.0)])
+  paint_blades(pen, look.light, look, roots, [(lean - 5.0, 19.0), (lean + 4.5, 18.0)])
+  if look.ears is some(color) {
+    paint_ears(pen, color, roots.map(root => root + Vector { x: lean, y: -16.0 * look.height }))
+  }
 }
 
-// Each blade is given by how far its tip is across and up from the root.
-fn paint_blades(pen: Pen, color: Str, roots: [Vector], blades: [(F64, F64)]) {
+// Two ears hang from the top of each plant.
+fn paint_ears(pen: Pen, color: Str, tops: [Vector]) {
+  pen.begin_path()
+  for top in tops {
+    for side in [-1.0, 1.0] {
+      pen.move_to(top.x + side * 3.0, top.y)
+      pen.quadratic_curve_to(top.x + side * 6.0, top.y - 6.0, top.x + side * 9.0, top.y + 4.0)
+    }
+  }
+
+  stroke(pen, color, 3.4)
+}
+
+// Each blade is given by how far a seedling's tip is across and up from the root.
+fn paint_blades(pen: Pen, color: Str, look: Look, roots: [Vector], blades: [(F64, F64)]) {
+  bulge = 1.2 * look.breadth
   pen.begin_path()
   for root in roots {
-    for (across, up) in blades {
+    for (across, rise) in blades {
+      up = rise * look.height
       pen.move_to(root.x - 1.6, root.y + 3.0)
-      pen.line_to(root.x + across * 0.3 - 1.2, root.y + 3.0 - up * 0.6)
+      pen.line_to(root.x + across * 0.3 - bulge, root.y + 3.0 - up * 0.6)
       pen.line_to(root.x + across, root.y + 3.0 - up)
-      pen.line_to(root.x + across * 0.3 + 1.2, root.y + 3.0 - up * 0.5)
+      pen.line_to(root.x + across * 0.3 + bulge, root.y + 3.0 - up * 0.5)
       pen.line_to(root.x + 1.6, root.y + 3.0)
     }
   }

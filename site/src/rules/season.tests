@@ -26,6 +26,8 @@ pub fn after_catching(season: Season?, snails: Size, hill: Hill = :steps) -> Sea
   Season { ..evening, snails: evening.snails + snails }
 }
 
+pub fn with_crop(season: Season, crop: Crop) -> Season { Season { ..season, crop } }
+
 // Likewise on Grandmother's Steps, as if it had left only this many weeds in each terrace.
 pub fn after_weeding(season: Season?, left: [Int]) -> Season {
   evening = after_catching(season, 0)
