@@ -1,4 +1,5 @@
 // A season's evening: the roll call, which terraces grew, and each one at dawn and at dusk.
+import ./eggs { Eggs }
 import ./game
 import ./report { Comparison, RollCall, Sheet, figures_for }
 import ./rules/crop { ripe_stage }
@@ -46,6 +47,7 @@ view DayReport(season: Season) {
       <p role="alert">"This browser couldn’t save your season. It will last until you leave."</p>
     }
     <p id="growth">{growth_in(season)}</p>
+    <Eggs season={season}/>
     <RollCall flock={season.flock} those_out="Sleeping out tonight"/>
     for terrace in season.hill.hillside().terraces() key terrace.name {
       <Comparison terrace={terrace} before={season.crop_at_dawn} after={season.crop}>

@@ -1,10 +1,14 @@
 import test_tabs { css, wait }
+import ./art/scene { temper_by_color }
+import ./art/signs { read_ring }
 import ./art/plants { colors_of_a_patch, is_leaf }
 import ./report { colors_in, flowers_of, is_purple, is_straw, roots_of }
 import ./rules/crop { Crop }
 import ./rules/rice { Patch }
-import ./rules/season { after_weeding, tomorrow, with_crop }
-import ./playing { open_evening, call_home_at_once, open_menu, reopen, title_shown }
+import ./rules/season { after_weeding, tomorrow, with_crop, with_two_out }
+import ./playing {
+  color_over, reading, open_evening, call_home_at_once, open_menu, reopen, title_shown,
+}
 
 with test_tabs
 
@@ -76,4 +80,24 @@ test "with 0, 5, 6 and 16 weeds left, two terraces grow, and the next dawn's pic
   last_patch = Crop { rice: [crop.rice[crop.rice.size - 1]] }
   expect colors_in(tab, terraces[3], "before", roots_of(last_patch)).map(is_straw)
     == [true, true, true, false]
+}
+
+test "two ducks that are out at dark stop the hatching, and start the next day where they were" {
+  set_time_limit(2m)
+  season = with_two_out()
+  tab = open_evening(season)
+  expect tab.is_visible("Counted through the gate: 10 of 12")
+  expect tab.is_visible("Sleeping out tonight: 2")
+    and tab.texts(css("#out b")) == ["Mochi", "Pearl"]
+  expect tab.texts(css("#eggs b")) == ["3 eggs"] and tab.is_disabled("Hatch an egg")
+
+  tab.click("Next day")
+  expect reading(tab, "ducks") == "2 out, 10 home"
+  for duck in season.flock.out {
+    expect temper_by_color(color_over(tab, duck.at.x, duck.at.y, above: -1.0)) == :shy
+  }
+
+  dawn = tomorrow(season).crop
+  ringed = season.crop.rice.find_where(rice => rice.patch.is_warning()) else panic("no ring")
+  expect read_ring(tab, dawn.rice[ringed], dawn) == 0
 }

@@ -44,4 +44,6 @@ fn change<R: Owned>(hill: Hill, make_change: pure fn(edit Save) -> R) -> R {
 // Adds a day that has ended to its season, and says whether it counted.
 pub fn record(day: Day) -> Bool { change(day.hill, it => it.record(day)) }
 
+pub fn hatch(hill: Hill) { change(hill, it => it.hatch()) }
+
 pub fn drop(hill: Hill) { change(hill, it => it.season = none) }

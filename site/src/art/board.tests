@@ -35,7 +35,7 @@ fn is_paper(tab: BrowserTab, point: Vector) -> Bool {
 }
 
 // What the board says, or none if there's no board.
-fn read_board(tab: BrowserTab, hill: Hill) -> Text? {
+pub fn read_board(tab: BrowserTab, hill: Hill) -> Text? {
   // The board swells from its tip as a duck goes by. At rest its top is 42 above that.
   tip = bend(hill.hillside().gate()) + Vector { x: -12.0, y: -72.0 }
   heights = List.filled_by(15, step => 54.0 - F64(step))

@@ -8,7 +8,7 @@ import ./camera { bend }
 with test_tabs
 
 // The temper that a player would guess from a duck's breast: dark brown, tan or white.
-fn temper_by_color(color: TestColor) -> Temper? {
+pub fn temper_by_color(color: TestColor) -> Temper? {
   if color.r > 225 and color.b > 190 { return :shy }
   if color.r < color.b + 45 { return none }
   if color.r > 170 { :steady } else { :bold }

@@ -24,7 +24,7 @@ fn paint_at(tab: BrowserTab, window: Vector, point: Vector) -> Paint {
 
 // Checks a patch's ring at twelve places round the clock, and returns how many of them are filled.
 // It leaves out those that a neighbor's ring overlaps, and the very tip of the filled part.
-fn read_ring(tab: BrowserTab, rice: Rice, crop: Crop) -> Int {
+pub fn read_ring(tab: BrowserTab, rice: Rice, crop: Crop) -> Int {
   box = tab.bounding_box(canvas)
   window = Vector { x: box.width, y: box.height }
   share = F64(rice.patch.warned_ticks()) / 120.0

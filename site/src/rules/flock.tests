@@ -13,6 +13,18 @@ fn let_out(size: Size) -> Flock {
   flock
 }
 
+// A whole flock of which just the ducks with these names are out, side by side from `place`. They
+// have seen the snails that are there.
+pub fn with_strays(flock: Flock, names: [Str], place: Vector, crop: Crop) -> Flock {
+  var out = flock.home.filter(duck => names.has(duck.name()))
+  for index, edit duck in out {
+    duck.at = place + Vector { x: F64(index) * 40.0 }
+    duck.look_for_snails(crop.beds)
+  }
+
+  Flock { size: flock.size, home: flock.home.filter(duck => not names.has(duck.name())), out }
+}
+
 fn Flock.follow(edit self, flag: Vector, supper: Vector?, ticks: Int) {
   var crop = Crop {}
   for tick in 0..ticks {

@@ -4,6 +4,7 @@ import json { Json }
 import ./crop { Crop }
 import ./dawn { Date, Dawn, has_rested, season_days }
 import ./day { Day }
+import ./duck { Duck }
 import ./flock { Flock, has_slept }
 import ./growth
 import ./hills { Hill }
@@ -103,6 +104,12 @@ pub fn Season.eggs(self) -> Int {
 
   hatched = @flock.size - @hill.ducks + @hatchlings
   @snails / snails_per_egg - hatched
+}
+
+// The ducks that have been hatched this evening.
+pub fn Season.new_ducks(self) -> List<Duck> {
+  @flock.overnight(@hatchlings, @hill.hillside().gate()).home
+    .filter(duck => duck.number >= @flock.size)
 }
 
 pub type Obstacle = season_over | ducks_out | enough_for_tonight | no_egg

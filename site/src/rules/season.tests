@@ -1,5 +1,6 @@
 import ./day { Controls }
 import ./duck { Temper }
+import ./flock { with_strays }
 import ./growth { weeded_to, weeds_left }
 import ./tally { crop_in, rice_standing }
 import ./vector { Vector }
@@ -36,6 +37,17 @@ pub fn after_weeding(season: Season?, left: [Int]) -> Season {
     ..evening,
     crop: growth.grown(weeded_to(evening.crop_at_dawn, hillside, left), hillside),
   }
+}
+
+// Dark has fallen on Mochi and Pearl by the snails in Frog Terrace, and on a ring that's half full.
+pub fn with_two_out() -> Season {
+  var season = after_catching(none, 60)
+  frog = season.hill.hillside().plots[2]
+  ringed = season.crop.rice.find_where(rice => frog.covers(rice.at)) else panic("no rice")
+  for _ in 0..96 { season.crop.rice[ringed].patch.endure(4) }
+  place = season.crop.beds[2].spot.vector() + Vector { x: -55.0 }
+  season.flock = with_strays(season.flock, ["Mochi", "Pearl"], place, season.crop)
+  season
 }
 
 test "a season of calling home at once chokes every terrace, and no rice grows or falls" {
@@ -107,6 +119,16 @@ test "ducks that are out at dark wake where they were, with their memories, and 
 
   later = day_left_out(next.dawn)
   expect after(season, later).snails == season.snails + later.crop.beds[3].eaten
+}
+
+test "two ducks that sleep out remember just the beds that they did, and so do those at home" {
+  season = with_two_out()
+  expect season.crop.rice.any(rice => rice.patch.warned_ticks() == 60)
+  dawn = tomorrow(season)
+  frog_bed = season.crop.beds[2].spot
+  expect dawn.flock.out.map(duck => duck.snail_spots) == [[frog_bed], [frog_bed]]
+  expect dawn.flock.home.all(duck => duck.snail_spots.is_empty())
+  expect dawn.crop.rice.all(rice => not rice.patch.is_warning())
 }
 
 test "62 snails make three eggs, of which two hatch that evening and one the next" {
