@@ -23,7 +23,7 @@ view Page() {
       :menu => <Menu/>
       :playing | :paused => <Hud/>
       :report => <Report day={game.today}/>
-      :evening => <Evening hill={game.today.hill}/>
+      :evening | :harvest => <Evening hill={game.today.hill}/>
     }
     if game.screen == :paused { <Pause/> }
   </main>

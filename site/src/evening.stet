@@ -1,6 +1,7 @@
 // A season's evening: the roll call, which terraces grew, and each one at dawn and at dusk.
 import ./eggs { Eggs }
 import ./game
+import ./harvest_report { HarvestReport }
 import ./report { Comparison, RollCall, Sheet, figures_for }
 import ./rules/crop { ripe_stage }
 import ./rules/dawn { season_days }
@@ -17,7 +18,11 @@ pub view Evening(hill: Hill) {
   live saved = seasons.on(hill)
 
   if @saved is some(season) {
-    <DayReport key={season.date} season={season}/>
+    if game.screen == :harvest and season.is_over() {
+      <HarvestReport season={season}/>
+    } else {
+      <DayReport key={season.date} season={season}/>
+    }
   } else {
     <Sheet>
       view caption() { <small>{hill.title}</small> }
@@ -36,7 +41,9 @@ view DayReport(season: Season) {
     view title() { "Day {season.date} of {season_days}" }
     view choices() {
       <button class="ghost" on.click={game.show_menu(season.hill)}>"Menu"</button>
-      if not season.is_over() {
+      if season.is_over() {
+        <button class="primary" on.click={game.show_harvest()}>"See the harvest"</button>
+      } else {
         <button class="primary" on.click={game.start_next_day(season)}>"Next day"</button>
       }
     }

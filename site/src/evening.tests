@@ -35,6 +35,8 @@ test "five days of calling home at once get shorter and weedier, and speak of no
   }
 
   expect not tab.is_visible("Next day")
+  tab.click("See the harvest")
+  expect title_shown(tab) == "A harvest of 0% ☆☆☆"
 }
 
 test "the menu shows a season that's under way, and continuing opens its last evening" {

@@ -14,7 +14,7 @@ import ./seasons
 import ./sounds
 
 // A single day ends in its report, and a season's day in an evening.
-pub type Screen = menu | playing | paused | report | evening
+pub type Screen = menu | playing | paused | report | evening | harvest
 
 pub var screen = Screen.menu
 
@@ -53,6 +53,8 @@ pub fn continue_season(hill: Hill) {
 pub fn start_next_day(season: Season) {
   if season.next_dawn() is some(dawn) { play(Day.from(dawn)) }
 }
+
+pub fn show_harvest() { @screen = :harvest }
 
 fn play(take day: Day) {
   sounds.wake()

@@ -61,7 +61,12 @@ h1 i {
   grid-area: 3 / 1;
 }
 
-.hills :global(.stars) {
+.hills .harvest {
+  grid-area: 3 / 2;
+  justify-self: end;
+}
+
+.hills button > :global(.stars) {
   justify-self: end;
   font-size: 1.1rem;
   line-height: 1.1;

@@ -3,7 +3,9 @@ import ./game
 import ./guide
 import ./pictures { Stars }
 import ./rules/dawn { season_days }
+import ./rules/harvest { stars_for, yield_of }
 import ./rules/hills { Hill }
+import ./rules/season { Season }
 import ./rules/tally { rice_goal, weeding_goal }
 import ./seasons
 
@@ -49,7 +51,7 @@ view WaysToPlay(hill: Hill) {
 
 view HillChoice(hill: Hill) {
   live best = game.best_days.on(hill)
-  live days_played = seasons.on(hill)?.date
+  live saved = seasons.on(hill)
 
   <button
     class="plain"
@@ -63,8 +65,14 @@ view HillChoice(hill: Hill) {
     if @best is some(best) {
       <small class="best">"{best.weeds_percent}% weeded, {best.rice_percent}% standing"</small>
     }
-    if @days_played is some(days) {
-      <small class="season">"Season: day {days} of {season_days} done"</small>
+    if @saved is some(season) { <small class="season">{progress_of(season)}</small> }
+    if seasons.best_harvests.on(hill) is some(harvest) {
+      <small class="harvest">"Best harvest {harvest}% " <Stars count={stars_for(harvest)}/></small>
     }
   </button>
+}
+
+fn progress_of(season: Season) -> Text {
+  if season.is_over() { return "Season over: {yield_of(season.crop).percent()}%" }
+  "Season: day {season.date} of {season_days} done"
 }

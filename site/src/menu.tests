@@ -5,7 +5,10 @@ import ./rules/vector { Vector }
 with test_tabs
 
 fn stars_shown(tab: BrowserTab) -> List<Int> {
-  List.filled_by(3, index => tab.count(css(".hills button:nth-child({index + 1}) .earned")))
+  List.filled_by(
+    3,
+    index => tab.count(css(".hills button:nth-child({index + 1}) > .stars .earned")),
+  )
 }
 
 test "the menu offers three hillsides, and starts the one that's chosen" {

@@ -70,9 +70,13 @@ pub fn lead_into_the_rice(tab: BrowserTab) {
 // Opens the page in a browser that has this season saved, and goes to its last evening.
 pub fn open_evening(season: Season, has_touch: Bool = false) -> BrowserTab {
   tab = open_menu(has_touch: has_touch)
-  tab.store(:local, "season-{season.hill.name}", json.encode(Save { season }))
+  store(tab, season)
   reopen(tab, hill: season.hill)
   tab
+}
+
+pub fn store(tab: BrowserTab, season: Season) {
+  tab.store(:local, "season-{season.hill.name}", json.encode(Save { season }))
 }
 
 pub fn reopen(tab: BrowserTab, hill: Hill = :steps) {

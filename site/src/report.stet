@@ -133,17 +133,23 @@ pub fn figures_for(crop: Crop) -> Text {
     + "{snails_eaten(crop).with_noun("snail", "snails")} caught"
 }
 
-pub view Comparison(terrace: Plot, before: Crop, after: Crop, children: view()) {
+pub view Comparison(
+  terrace: Plot,
+  before: Crop,
+  after: Crop,
+  captions: (Text, Text) = ("Before", "After"),
+  children: view(),
+) {
   <section class="terrace">
     <h2>{terrace.name}</h2>
     <p>children()</p>
     <figure>
       <TerracePicture terrace={terrace} crop={before} label="{terrace.name} before"/>
-      <figcaption>"Before"</figcaption>
+      <figcaption>{captions.0}</figcaption>
     </figure>
     <figure>
       <TerracePicture terrace={terrace} crop={after} label="{terrace.name} after"/>
-      <figcaption>"After"</figcaption>
+      <figcaption>{captions.1}</figcaption>
     </figure>
   </section>
 }

@@ -2,6 +2,7 @@
 // has the same season as one that played straight on.
 import storage
 import ./rules/day { Day }
+import ./rules/harvest { Harvests, yield_of }
 import ./rules/hills { Hill }
 import ./rules/save { Save, read_save }
 import ./rules/season { Season }
@@ -17,6 +18,9 @@ live heron =
 live clouds =
   storage.slot("season-clouds", Save {}, from_text: read_save(Hill.clouds, _), shows_notice: false)
 
+live harvests = storage.slot("harvests", Harvests {}, shows_notice: false)
+pub live best_harvests = @harvests.value
+
 pub fn on(hill: Hill) -> Season? {
   match hill {
     :steps => @steps.value.season
@@ -26,6 +30,7 @@ pub fn on(hill: Hill) -> Season? {
 }
 
 pub fn has_failed_to_save(hill: Hill) -> Bool {
+  if @harvests.has_failed and (on(hill)?.is_over() else false) { return true }
   match hill {
     :steps => @steps.has_failed
     :heron => @heron.has_failed
@@ -42,7 +47,15 @@ fn change<R: Owned>(hill: Hill, make_change: pure fn(edit Save) -> R) -> R {
 }
 
 // Adds a day that has ended to its season, and says whether it counted.
-pub fn record(day: Day) -> Bool { change(day.hill, it => it.record(day)) }
+pub fn record(day: Day) -> Bool {
+  is_counted = change(day.hill, it => it.record(day))
+  if on(day.hill) is some(season) and season.is_over() {
+    (hill, harvest) = (season.hill, yield_of(season.crop).percent())
+    @harvests.change(it => it.offer(hill, harvest))
+  }
+
+  is_counted
+}
 
 pub fn hatch(hill: Hill) { change(hill, it => it.hatch()) }
 

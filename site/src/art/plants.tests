@@ -3,7 +3,7 @@ import ../playing { open_evening }
 import ../report { colors_in }
 import ../rules/hills { Hill }
 import ../rules/hillside { Plot }
-import ../rules/season { after_catching, with_crop }
+import ../rules/season { after_catching, fourth_evening, with_crop }
 
 with test_tabs
 
@@ -26,8 +26,7 @@ fn is_unripe_ear(color: TestColor) -> Bool {
 
 test "rice fills out at each stage, comes into ear at the fourth, and is golden at the fifth" {
   set_time_limit(2m)
-  var season = after_catching(none, 0)
-  for _ in 0..4 { season = after_catching(season, 0) }
+  season = after_catching(fourth_evening(), 0)
   shrine = Hill.steps.hillside().plots[0]
   var patches = List<List<TestColor>>()
   for stage in 0..=5 {

@@ -29,7 +29,15 @@ pub fn after_catching(season: Season?, snails: Size, hill: Hill = :steps) -> Sea
 
 pub fn with_crop(season: Season, crop: Crop) -> Season { Season { ..season, crop } }
 
-// Likewise on Grandmother's Steps, as if it had left only this many weeds in each terrace.
+// The fourth evening of an idle season.
+pub fn fourth_evening() -> Season {
+  var season = after_catching(none, 0)
+  for _ in 0..3 { season = after_catching(season, 0) }
+  season
+}
+
+// An idle day's evening on Grandmother's Steps, as if it had left only this many weeds in each
+// terrace.
 pub fn after_weeding(season: Season?, left: [Int]) -> Season {
   evening = after_catching(season, 0)
   hillside = Hill.steps.hillside()
