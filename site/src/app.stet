@@ -1,4 +1,5 @@
 // A game in which the player leads a flock of ducks through rice terraces.
+import widgets/dialog
 import ./commands
 import ./evening { Evening }
 import ./game
@@ -26,5 +27,6 @@ view Page() {
       :evening | :harvest => <Evening hill={game.today.hill}/>
     }
     if game.screen == :paused { <Pause/> }
+    <dialog.ConfirmDialog/>
   </main>
 }

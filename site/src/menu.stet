@@ -1,4 +1,5 @@
 // The first screen, which explains the game and offers the hillsides.
+import widgets/dialog
 import ./game
 import ./guide
 import ./pictures { Stars }
@@ -44,9 +45,26 @@ view WaysToPlay(hill: Hill) {
       if @has_season {
         <button on.click={game.continue_season(hill)}>"Continue"</button>
       }
-      <button on.click={game.start_season(hill)}>"New season"</button>
+      <button on.click={ask_to_start_season(hill)}>"New season"</button>
     </div>
   </div>
+}
+
+action ask_to_start_season(hill: Hill) {
+  skip if running
+
+  if seasons.on(hill) is some(season) and not season.is_over() {
+    is_sure = await dialog.confirm(
+      "Replace your season on {hill.title}?",
+      detail: "You’ve finished day {season.date} of {season_days}. Its crop, its flock and its eggs will be lost.",
+      accept: "Replace it",
+      decline: "Keep it",
+      is_destructive: true,
+    )
+    if not is_sure { return }
+  }
+
+  game.start_season(hill)
 }
 
 view HillChoice(hill: Hill) {
