@@ -1,8 +1,10 @@
 import test_tabs { BoundingBox, BrowserTab, css, open_tab, role, wait }
 import ./art/camera { Camera, bend }
-import ./playing { advice_shown, open_game, open_menu }
+import ./harvest_report { idle_through_a_day }
+import ./playing { advice_shown, open_game, open_menu, store }
 import ./rules/day { Day }
 import ./rules/hills { Hill }
+import ./rules/season { after_catching }
 
 with test_tabs
 
@@ -97,6 +99,28 @@ test "on a phone or a laptop, everything fits, and the bar can't cover a warning
   tab.click("Call home")
   wait(3s)
   expect tab.is_visible("Play again") and not tab.overflows_horizontally(css(".evening"))
+}
+
+test "on a phone or a laptop, a menu that's full of saves fits, and so do a season's reports" {
+  set_time_limit(2m)
+  (width, height) = each((320, 568), (360, 640), (667, 375), (1366, 620), (1280, 800))
+  tab = open_menu(has_touch: width < 1000)
+  tab.resize(width, height)
+  tab.store(:local, "harvests", `{"by_hill":{"steps":100,"heron":100,"clouds":100}}`)
+  for hill in Hill.all { store(tab, after_catching(none, 40, hill: hill)) }
+  tab.reload()
+  for button in ["Open the gate", "Continue", "New season"] {
+    box = tab.bounding_box(button)
+    expect box.y + box.height <= F64(height) and not tab.overflows_horizontally(button)
+  }
+
+  expect not tab.overflows_horizontally(css(".menu"))
+  tab.click("Continue")
+  tab.click("Hatch an egg")
+  expect not tab.overflows_horizontally(css(".evening"))
+  for _ in 0..4 { idle_through_a_day(tab) }
+  tab.click("See the harvest")
+  expect not tab.overflows_horizontally(css(".evening"))
 }
 
 test "random clicks and keys never break the page" {

@@ -30,7 +30,7 @@ pub view Evening(hill: Hill) {
       view choices() {
         <button class="primary" on.click={game.show_menu(hill)}>"Menu"</button>
       }
-      <p role="alert">"It was replaced in another tab, or its save can no longer be read."</p>
+      <p role="alert">"It was replaced in another tab, or this browser’s data was cleared."</p>
     </Sheet>
   }
 }

@@ -46,7 +46,7 @@ pub fn nearly_ripe(stages: [Int]) -> Season {
   with_crop(season, Crop { ..season.crop, rice })
 }
 
-pub fn play_the_last_day(tab: BrowserTab) {
+pub fn idle_through_a_day(tab: BrowserTab) {
   tab.click("Next day")
   call_home_at_once(tab)
 }
@@ -54,13 +54,13 @@ pub fn play_the_last_day(tab: BrowserTab) {
 test "a later harvest of 70% leaves the best at 80%, even if the first was never looked at" {
   set_time_limit(2m)
   tab = open_evening(nearly_ripe([4, 4, 4, 4]))
-  play_the_last_day(tab)
+  idle_through_a_day(tab)
   tab.reload()
   expect tab.texts(css(".harvest")) == ["Best harvest 80% ★★☆"]
 
   store(tab, nearly_ripe([3, 3, 4, 4]))
   reopen(tab)
-  play_the_last_day(tab)
+  idle_through_a_day(tab)
   tab.click("See the harvest")
   expect title_shown(tab) == "A harvest of 70% ★☆☆"
     and tab.is_visible("Your best harvest here is 80%.")

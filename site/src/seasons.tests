@@ -1,10 +1,14 @@
+import json
 import test_tabs { BrowserTab, css, open_blank_tab, role, wait }
-import ./harvest_report { nearly_ripe, play_the_last_day }
+import ./harvest_report { nearly_ripe, idle_through_a_day }
 import ./playing {
-  call_home_at_once, hold, keeper_is_at, lead_into_the_rice, open_evening, open_menu, reading,
-  reopen, title_shown,
+  call_home_at_once, color_over, hold, keeper_is_at, lead_into_the_rice, open_evening, open_menu,
+  reading, reopen, store, title_shown,
 }
-import ./rules/season { after_catching }
+import ./report { is_purple }
+import ./rules/save { Save }
+import ./rules/season { Season, after_catching, after_weeding, fourth_evening, tomorrow }
+import ./rules/vector { Vector }
 
 with test_tabs
 
@@ -40,10 +44,185 @@ test "Enter that's held down on New season doesn't answer the question" {
 
 test "a finished season is replaced without a question, and its best harvest stays" {
   tab = open_evening(nearly_ripe([4, 4, 4, 4]))
-  play_the_last_day(tab)
+  idle_through_a_day(tab)
   tab.click("Menu")
   tab.click("New season")
   expect reading(tab, "day") == "1 of 5"
   tab.reload()
   expect tab.texts(css(".harvest")) == ["Best harvest 80% ★★☆"] and tab.count(css(".season")) == 0
+}
+
+// Whether the field has the very weeds that the season's next dawn should, and the bar its figures.
+fn is_at_dawn_after(tab: BrowserTab, season: Season) -> Bool {
+  dawn = tomorrow(season)
+  in_view =
+    dawn.crop.weeds.filter(weed => not weed.at.is_within(30.0, Vector { x: 500.0, y: 550.0 }))
+
+  tab.texts(css(".hud dd")) == ["1:12", "3 of 5", "0 of 4", "100%", "0 out, 12 home"]
+    and in_view.all(weed => is_purple(color_over(tab, weed.at.x, weed.at.y, above: 1.0)))
+}
+
+fn play_half_a_day(tab: BrowserTab) {
+  lead_into_the_rice(tab)
+  wait(28s)
+  expect reading(tab, "standing") != "100%"
+}
+
+test "leaving in mid-day or starting over goes back to the same dawn, whatever else is played" {
+  set_time_limit(4m)
+  season = after_weeding(after_weeding(none, [0, 0, 0, 0]), [0, 5, 2, 1])
+  tab = open_evening(season)
+  (report, saved) = (tab.screen(), tab.stored(:local, "season-steps"))
+  tab.click("Next day")
+  expect is_at_dawn_after(tab, season)
+  play_half_a_day(tab)
+  tab.press("p")
+  tab.click("Start over")
+  expect is_at_dawn_after(tab, season)
+  play_half_a_day(tab)
+
+  tab.reload()
+  tab.click("Open the gate")
+  expect tab.texts(css(".hud dd")) == ["1:30", "0%", "100%", "0 out, 12 home"]
+  call_home_at_once(tab)
+  tab.click("Menu")
+  tab.click("Heron Hill")
+  tab.click("New season")
+  call_home_at_once(tab)
+  expect tab.stored(:local, "season-steps") == saved
+
+  reopen(tab)
+  expect tab.screen() == report
+  tab.click("Next day")
+  expect is_at_dawn_after(tab, season)
+}
+
+test "a page that's reopened every evening saves the same season as one that plays straight on" {
+  set_time_limit(4m)
+  var saves = List<Text?>()
+  for is_reopened in [false, true] {
+    tab = open_evening(after_catching(none, 20))
+    tab.click("Hatch an egg")
+    for _ in 0..2 {
+      if is_reopened { reopen(tab) }
+      tab.click("Next day")
+      lead_into_the_rice(tab)
+      wait(4s)
+      tab.press("h")
+      wait(31s)
+    }
+
+    expect title_shown(tab) == "Day 3 of 5" and tab.count(css("#out li")) > 0
+    saves.push(tab.stored(:local, "season-steps"))
+    tab.close()
+  }
+
+  expect saves[0] == saves[1]
+}
+
+const best_day = `{"by_hill":{"steps":{"weeds_percent":91,"rice_percent":98,"ducks_out":0}}}`
+
+fn shows_best_day(tab: BrowserTab) -> Bool {
+  tab.texts(css(".hills button > .stars"))[0] == "★★★"
+    and tab.texts(css(".best")) == ["91% weeded, 98% standing"]
+    and tab.stored(:local, "bests") == best_day
+}
+
+test "an old best day outlasts a whole season, and a save of nonsense costs only its own season" {
+  set_time_limit(2m)
+  tab = open_menu()
+  tab.store(:local, "bests", best_day)
+  store(tab, after_catching(none, 0, hill: :heron))
+  tab.reload()
+  expect shows_best_day(tab)
+  tab.click("New season")
+  call_home_at_once(tab)
+  for _ in 0..4 { idle_through_a_day(tab) }
+  tab.click("See the harvest")
+  tab.click("Menu")
+  expect shows_best_day(tab) and tab.count(css(".season")) == 2
+
+  tab.store(:local, "season-steps", "quack")
+  tab.reload()
+  expect shows_best_day(tab) and tab.texts(css(".harvest")) == ["Best harvest 0% ☆☆☆"]
+  expect tab.texts(css(".season")) == ["Season: day 1 of 5 done"] and not tab.is_visible("Continue")
+  tab.click("New season")
+  call_home_at_once(tab)
+  expect title_shown(tab) == "Day 1 of 5" and tab.count(role(:alert)) == 0
+}
+
+const failure = "This browser couldn’t save your season. It will last until you leave."
+
+test "if saving fails, each report says so, and the season goes on to its harvest" {
+  set_time_limit(2m)
+  tab = open_evening(after_catching(none, 20))
+  tab.set_storage_full(true)
+  tab.click("Hatch an egg")
+  expect tab.texts(role(:alert)) == [failure]
+  for date in 2..=5 {
+    tab.click("Next day")
+    expect reading(tab, "ducks") == "0 out, 13 home" and not tab.has_text(css("body"), "save")
+    call_home_at_once(tab)
+    expect title_shown(tab) == "Day {date} of 5" and tab.texts(role(:alert)) == [failure]
+  }
+
+  tab.click("See the harvest")
+  expect tab.has_text(role(:alert), "couldn’t save your harvest")
+  tab.click("Menu")
+  expect tab.texts(css(".harvest")) == ["Best harvest 0% ☆☆☆"]
+}
+
+test "a season that couldn't replace the saved one is played on, and saved once there's room" {
+  set_time_limit(2m)
+  tab = open_evening(fourth_evening())
+  tab.set_storage_full(true)
+  tab.click("Menu")
+  tab.click("New season")
+  tab.click("Replace it")
+  call_home_at_once(tab)
+  expect title_shown(tab) == "Day 1 of 5" and tab.texts(role(:alert)) == [failure]
+  tab.set_storage_full(false)
+  idle_through_a_day(tab)
+  expect tab.count(role(:alert)) == 0
+  reopen(tab)
+  expect title_shown(tab) == "Day 2 of 5"
+}
+
+test "two tabs that play the same day count it once, and share their eggs" {
+  set_time_limit(2m)
+  first = open_evening(after_catching(none, 60))
+  second = open_menu()
+  second.click("Continue")
+  first.click("Next day")
+  second.click("Next day")
+  first.click("Call home")
+  wait(1s)
+  call_home_at_once(second)
+  expect title_shown(first) == "Day 2 of 5" and first.count(role(:alert)) == 0
+  expect title_shown(second) == "Day 2 of 5"
+  expect second.has_text(role(:alert), "your day here wasn’t counted")
+
+  for tab in [first, second] { tab.click("Hatch an egg") }
+  for tab in [first, second] {
+    expect tab.texts(css("#eggs b")) == ["1 egg"] and tab.is_disabled("Hatch an egg")
+  }
+}
+
+test "a save that's spoiled in mid-day is written afresh that evening" {
+  tab = open_evening(after_catching(none, 0))
+  tab.click("Next day")
+  tab.store(:local, "season-steps", "quack", is_heard: each(true, false))
+  call_home_at_once(tab)
+  reopen(tab)
+  expect title_shown(tab) == "Day 2 of 5"
+}
+
+test "a day whose season another tab has replaced says so, and leads to the menu" {
+  tab = open_evening(after_catching(none, 0))
+  tab.click("Next day")
+  tab.store(:local, "season-steps", json.encode(Save {}), is_heard: each(true, false))
+  call_home_at_once(tab)
+  expect title_shown(tab) == "This season has gone"
+  tab.click("Menu")
+  expect tab.is_visible("New season") and not tab.is_visible("Continue")
 }
