@@ -32,3 +32,8 @@ li {
   align-items: center;
   gap: 6px;
 }
+
+button:enabled {
+  background: #24583a;
+  color: #fffdf4;
+}

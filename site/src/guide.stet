@@ -4,6 +4,7 @@ import ./pictures { DuckPicture, SnailPicture, WeedPicture }
 import ./rules/duck { Temper }
 import ./rules/growth { most_weeds_to_grow }
 import ./rules/rice { crowd_size }
+import ./rules/season { snails_per_egg }
 
 table habit_of(temper: Temper) -> Str {
   :bold   => "Bold ducks push ahead"
@@ -44,7 +45,8 @@ pub view FieldNotes() {
   </p>
   <p class="note">
     <SnailPicture/>
-    "Ducks sneak back to snails that they’ve seen, unless the flag stays close."
+    "Ducks sneak back to snails that they’ve seen, unless the flag stays close. "
+    "In a season, {snails_per_egg} earn an egg."
   </p>
   <p class="note ring">
     "A ring warns that {crowd_size} or more ducks are lingering. Move them before it fills, and no rice is lost."

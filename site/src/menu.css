@@ -4,18 +4,19 @@
   left: clamp(12px, 2.5vw, 48px);
   translate: 0 -50%;
   display: grid;
-  gap: clamp(8px, 1.6vh, 14px);
+  gap: clamp(8px, 1.3vh, 14px);
   width: min(400px, 100vw - 24px);
   max-height: calc(100dvh - 24px);
   padding: clamp(14px, 3vh, 24px) 22px;
   font-size: 0.9rem;
   line-height: 1.35;
   overflow-y: auto;
+  scroll-padding-bottom: 100px;
 }
 
 .part {
   display: grid;
-  align-content: center;
+  align-content: start;
   gap: inherit;
 }
 
@@ -38,9 +39,9 @@ h1 i {
 
 .hills button {
   display: grid;
-  grid-template-columns: 1fr auto;
-  gap: 0 8px;
-  padding: 7px 12px;
+  grid-template-columns: 1fr;
+  gap: 0;
+  padding: 5px 10px;
   border: 2px solid var(--rule);
   border-radius: var(--radius);
   font-size: inherit;
@@ -53,21 +54,14 @@ h1 i {
   background: #e9f0cf;
 }
 
-.hills small {
-  grid-row: 2;
+.line {
+  display: flex;
+  flex-wrap: wrap;
+  justify-content: space-between;
+  gap: 0 8px;
 }
 
-.hills .season {
-  grid-area: 3 / 1;
-}
-
-.hills .harvest {
-  grid-area: 3 / 2;
-  justify-self: end;
-}
-
-.hills button > :global(.stars) {
-  justify-self: end;
+.name :global(.stars) {
   font-size: 1.1rem;
   line-height: 1.1;
 }
@@ -104,6 +98,11 @@ h1 i {
   white-space: normal;
 }
 
+.ways button:not(.primary) {
+  background: #24583a;
+  color: #fffdf4;
+}
+
 .ways button:only-of-type {
   grid-column: 1 / 3;
 }
@@ -130,7 +129,7 @@ h1 i {
   .menu {
     left: 50%;
     translate: -50% -50%;
-    grid-template-columns: 4fr 3fr;
+    grid-template-columns: 1fr 1fr;
     gap: 10px 22px;
     width: min(760px, 100vw - 24px);
     padding: 16px 20px;

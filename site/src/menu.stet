@@ -16,7 +16,7 @@ pub view Menu() {
       <h1>"Ducks " <i>"to the"</i> " Paddies"</h1>
       <p>
         "Ducks eat the weeds, but a crowd flattens the young rice. "
-        "Clear {weeding_goal}% of the weeds, spare {rice_goal}% of the rice, "
+        "In a single day, clear {weeding_goal}% of the weeds, spare {rice_goal}% of the rice, "
         "and have every duck home by dark."
       </p>
       <guide.Controls/>
@@ -77,16 +77,21 @@ view HillChoice(hill: Hill) {
     aria-pressed={hill == game.today.hill}
     on.click={game.show_menu(hill)}
   >
-    <b>{hill.title}</b>
-    <small>"{hill.ducks} ducks, {hill.hillside().terraces().size} terraces"</small>
-    <Stars count={@best?.stars() else 0}/>
-    if @best is some(best) {
-      <small class="best">"{best.weeds_percent}% weeded, {best.rice_percent}% standing"</small>
-    }
-    if @saved is some(season) { <small class="season">{progress_of(season)}</small> }
-    if seasons.best_harvests.on(hill) is some(harvest) {
-      <small class="harvest">"Best harvest {harvest}% " <Stars count={stars_for(harvest)}/></small>
-    }
+    <span class="line name"><b>{hill.title}</b><Stars count={@best?.stars() else 0}/></span>
+    <span class="line">
+      <small>"{hill.ducks} ducks, {hill.hillside().terraces().size} terraces"</small>
+      if @best is some(best) {
+        <small class="best">"{best.weeds_percent}% weeded, {best.rice_percent}% standing"</small>
+      }
+    </span>
+    <span class="line">
+      if @saved is some(season) { <small class="season">{progress_of(season)}</small> }
+      if seasons.best_harvests.on(hill) is some(harvest) {
+        <small class="harvest">
+          "Best harvest {harvest}% " <Stars count={stars_for(harvest)}/>
+        </small>
+      }
+    </span>
   </button>
 }
 

@@ -5,10 +5,7 @@ import ./rules/vector { Vector }
 with test_tabs
 
 fn stars_shown(tab: BrowserTab) -> List<Int> {
-  List.filled_by(
-    3,
-    index => tab.count(css(".hills button:nth-child({index + 1}) > .stars .earned")),
-  )
+  List.filled_by(3, index => tab.count(css(".hills button:nth-child({index + 1}) .name .earned")))
 }
 
 test "the menu offers three hillsides, and starts the one that's chosen" {
@@ -29,6 +26,7 @@ test "the menu shows a weed and a snail, and says what each means" {
   expect flower.b > flower.g + 50 and flower.r > flower.g and shell.r > shell.g + 50
   expect tab.has_text(css(".note:has([aria-label='A weed'])"), "Weeds choke the rice")
   expect tab.has_text(css(".note:has([aria-label='A snail'])"), "Ducks sneak back to snails")
+  expect tab.has_text(css(".note:has([aria-label='A snail'])"), "In a season, 20 earn an egg.")
 }
 
 test "the day behind the menu starts over when it ends, and wins the player nothing" {

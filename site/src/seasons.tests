@@ -123,7 +123,7 @@ test "a page that's reopened every evening saves the same season as one that pla
 const best_day = `{"by_hill":{"steps":{"weeds_percent":91,"rice_percent":98,"ducks_out":0}}}`
 
 fn shows_best_day(tab: BrowserTab) -> Bool {
-  tab.texts(css(".hills button > .stars"))[0] == "★★★"
+  tab.texts(css(".name .stars"))[0] == "★★★"
     and tab.texts(css(".best")) == ["91% weeded, 98% standing"]
     and tab.stored(:local, "bests") == best_day
 }
