@@ -111,7 +111,10 @@ pub fn Day.call_home(edit self) {
 pub fn Day.advance(edit self, controls: Controls) {
   // Rice never grows back, and falls only where ducks are crowding it and its warning has run out.
   claim @crop.rice.size == old @crop.rice.size
-  claim every index, before in old @crop.rice { identical(@crop.rice[index].at, before.at) }
+  claim every index, before in old @crop.rice {
+    identical(@crop.rice[index].at, before.at) and @crop.rice[index].stage == before.stage
+  }
+
   claim every index, before in old @crop.rice {
     @crop.rice[index].patch.standing == before.patch.standing
       or (@crop.rice[index].patch.standing == before.patch.standing - 1

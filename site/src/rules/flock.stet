@@ -23,6 +23,8 @@ pub type Flock {
   claim @home.size + @out.size == @size
   // They're the same ducks, too. Each is in one place, so none is lost or counted twice.
   claim every number in 0..@size { numbered(@home, number) + numbered(@out, number) == 1 }
+  claim every duck in @home { duck.number < @size }
+  claim every duck in @out { duck.number < @size }
 
 pub Flock is Json
 
@@ -58,8 +60,21 @@ pub fn Flock.overnight(self, hatchlings: Size, gate: Vector) -> Flock {
 
   size = @size + hatchlings
   var home = List<Duck>()
-  for place, duck in @home { home.push(duck.waking(perch(gate, place, size))) }
-  for number in @size..size { home.push(new_duck(number, perch(gate, home.size, size))) }
+  for place, duck in @home {
+    invariant every number in 0..size { numbered(home, number) == numbered(@home[..place], number) }
+
+    home.push(duck.waking(perch(gate, place, size)))
+  }
+
+  for next in @size..size {
+    invariant every number in 0..size {
+      numbered(home, number)
+        == numbered(@home, number) + (if @size <= number < next { 1 } else { 0 })
+    }
+
+    home.push(new_duck(next, perch(gate, home.size, size)))
+  }
+
   Flock { size, home, out: @out.map(duck => duck.waking(duck.at)) }
 }
 

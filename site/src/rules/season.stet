@@ -83,6 +83,7 @@ pub fn with_day(season: Season?, day: Day) -> Season? {
     next.hill == day.hill
       and identical(next.flock, day.flock)
       and identical(next.crop_at_dawn, day.dawn.crop)
+      and identical(next.crop, growth.grown(day.crop, day.hillside))
       and next.crop.rice.size == day.crop.rice.size
       and every index, rice in day.crop.rice { next.crop.rice[index].patch == rice.patch }
   }
