@@ -1,7 +1,7 @@
 // A season, as it stands on the evening of its latest day. The next dawn is worked out from this
 // alone, so there's nothing else to save.
 import json { Json }
-import ./crop { Crop }
+import ./crop { Crop, SnailBed }
 import ./dawn { Date, Dawn, has_rested, season_days }
 import ./day { Day }
 import ./duck { Duck }
@@ -49,6 +49,17 @@ pub fn Season.next_dawn(self) -> Dawn? {
       and has_rested(@crop, dawn.crop)
       and has_slept(@flock, dawn.flock)
       and dawn.flock.size == @flock.size + @hatchlings
+  }
+
+  // The beds are full, and no snail that's been counted can be counted again.
+  claim if result is some(dawn) {
+    dawn.crop.beds == @crop.beds.map(bed => SnailBed { spot: bed.spot, snails: 4, eaten: 0 })
+  }
+
+  claim if result is some(dawn) {
+    every place in @flock.home.size..dawn.flock.home.size {
+      dawn.flock.home[place].snail_spots.is_empty()
+    }
   }
 
   if @is_over() { return none }
