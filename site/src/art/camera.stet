@@ -2,14 +2,20 @@
 import ../rules/hillside { Area }
 import ../rules/vector { Vector }
 
-// The part of the picture that's always in view. A window of another shape shows more round it.
+// The part of the picture that has the whole hillside. A window of another shape shows more round
+// it.
 const stage = Area { left: 0.0, top: 0.0, right: 1280.0, bottom: 800.0 }
+
+// A window that's upright, and no wider than this, gets a close view of half the stage's width.
+const widest_phone = 600.0
+const close_width = 640.0
 
 // Drawing more pixels than this costs frames, and nobody sees the difference.
 const most_pixels = 4_000_000.0
 
 // The window's size is in CSS pixels, and `density` is the canvas's pixels to each of those.
-pub data Camera { width: F64, height: F64, density: F64 }
+// Only a close view has a `slide`, which is how far it is from the picture's left end.
+pub data Camera { width: F64, height: F64, density: F64, slide: F64? = none }
 
 pub fn Camera.new(width: Int, height: Int, pixel_ratio: F64) -> Camera {
   (across, down) = (F64(max(width, 1)), F64(max(height, 1)))
@@ -20,17 +26,44 @@ pub fn Camera.new(width: Int, height: Int, pixel_ratio: F64) -> Camera {
 pub fn Camera.pixel_width(self) -> Int { (@width * @density).round().to_int_clamped(1) }
 pub fn Camera.pixel_height(self) -> Int { (@height * @density).round().to_int_clamped(1) }
 
-fn Camera.zoom(self) -> F64 { min(@width / stage.width(), @height / stage.height()) }
+// The camera for a day that's being played, which comes close only on an upright phone.
+pub fn Camera.in_play(self, slide: F64) -> Camera {
+  is_upright_phone = @width <= widest_phone and @height * 3.0 >= @width * 4.0
+  if is_upright_phone { Camera { ..self, slide } } else { self }
+}
+
+// Slides just far enough to have the flag in the middle third, or as far as the picture goes.
+// `flag_x` is how far across the picture the flag is.
+pub fn slide_after(slide: F64, flag_x: F64) -> F64 {
+  third = close_width / 3.0
+  slide.clamp(flag_x - 2.0 * third, flag_x - third).clamp(0.0, stage.width() - close_width)
+}
+
+fn Camera.zoom(self) -> F64 {
+  if @slide is not none { return @width / close_width }
+  min(@width / stage.width(), @height / stage.height())
+}
+
+// All of the picture that the window can show, by sliding if it has to.
+pub fn Camera.panorama(self) -> Area {
+  spare = (Vector { x: @width, y: @height } / @zoom() - stage.at(1.0, 1.0)) / 2.0
+  beside = if @slide is none { spare.x } else { 0.0 }
+  Area { left: -beside, top: -spare.y, right: stage.right + beside, bottom: stage.bottom + spare.y }
+}
 
 // The part of the picture that the window shows.
 pub fn Camera.view(self) -> Area {
-  spare = (Vector { x: @width, y: @height } / @zoom() - stage.at(1.0, 1.0)) / 2.0
-  Area {
-    left: -spare.x,
-    top: -spare.y,
-    right: stage.right + spare.x,
-    bottom: stage.bottom + spare.y,
-  }
+  slide = @slide else return @panorama()
+
+  // The scenery is copied from a canvas of its own, and would blur if it fell between pixels.
+  pixels = F64(@pixel_width())
+  left = (slide / close_width * pixels).round() / pixels * close_width
+  Area { ..@panorama(), left, right: left + close_width }
+}
+
+// The place on the hillside that's under a point of the window.
+pub fn Camera.place_at(self, point: Vector) -> Vector {
+  unbend(@view().at(point.x / @width, point.y / @height))
 }
 
 // Where a place on the hillside is in the picture. This turns the rules' rectangles into terraces
