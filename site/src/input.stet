@@ -1,9 +1,11 @@
 // What the player's hands are doing.
+import ./art/camera { Camera }
 import ./pointers { Pointers }
 import ./rules/day { Controls, Day }
 import ./rules/keeper { Direction }
 import ./rules/route { walk_toward }
 import ./rules/vector { Vector }
+import ./viewpoint
 
 // Keys go by their place on the keyboard, so W, A, S and D are together in any layout.
 table direction_of(code: Str) -> Direction? {
@@ -19,21 +21,24 @@ const flap_key = "Space"
 var held_keys = Set<Text>()
 var pointing = Pointers()
 
-pub live aim = @pointing.aim
+pub live aim = @pointing.aim(viewpoint.in_play)
 
-pub fn controls_for(day: Day) -> Controls { controls_from(@pointing, @held_keys, day) }
+pub fn controls_for(day: Day) -> Controls {
+  controls_from(@pointing, @held_keys, viewpoint.in_play, day)
+}
 
-pub fn controls_from(pointers: Pointers, keys: Set<Text>, day: Day) -> Controls {
+pub fn controls_from(pointers: Pointers, keys: Set<Text>, camera: Camera, day: Day) -> Controls {
+  place = pointers.aim(camera)
   Controls {
-    walk: walk_for(pointers, keys, day),
-    aim: pointers.aim,
+    walk: walk_for(pointers, place, keys, day),
+    aim: place,
     is_flapping: pointers.is_flapping() or keys.has(flap_key),
   }
 }
 
 // A touch screen has no keys, so there the keeper walks after the finger that's leading.
-fn walk_for(pointers: Pointers, keys: Set<Text>, day: Day) -> List<Direction> {
-  if pointers.aim is some(goal) and pointers.leader is not none {
+fn walk_for(pointers: Pointers, place: Vector?, keys: Set<Text>, day: Day) -> List<Direction> {
+  if place is some(goal) and pointers.leader is not none {
     return walk_toward(day.hillside, day.keeper.spot, goal)
   }
 
@@ -51,9 +56,10 @@ pub fn press_key(event: KeyEvent) {
 
 pub fn release_key(event: KeyEvent) { @held_keys.swap_remove(event.code) }
 
-pub fn press_pointer(event: PointerEvent, place: Vector) { @pointing.press(event, place) }
-pub fn move_pointer(event: PointerEvent, place: Vector) { @pointing.move(event, place) }
-pub fn release_pointer(event: PointerEvent) { @pointing.release(event) }
+pub fn press_pointer(event: PointerEvent) { @pointing.press(event, viewpoint.in_play) }
+pub fn move_pointer(event: PointerEvent) { @pointing.move(event, viewpoint.in_play) }
+pub fn release_pointer(event: PointerEvent) { @pointing.release(event, viewpoint.in_play) }
+pub fn lose_pointer(event: PointerEvent) { @pointing.leave(event, viewpoint.in_play) }
 
 // A key or a button that's let go while the game isn't listening is never reported.
 pub fn let_go() {

@@ -1,13 +1,17 @@
 // What the mouse, the fingers and a pen are doing. A pen that's on the screen counts as a finger.
+import ./art/camera { Camera }
 import ./rules/vector { Vector }
 
 // The browser's numbers for the mouse's main button or a pen's tip, and for a pen's side button.
 const main_button = 0
 const side_button = 2
 
+// The hillside can move beneath a pointer that's still, so that is kept as a point of the window.
+// Once the pointer has gone, what's kept is the place on the hillside where it left off.
+type Target = under(id: Int, point: Vector) | left_at(place: Vector)
+
 pub type Pointers {
-  // The place on the hillside that was last pointed at.
-  pub readonly aim: Vector? = none,
+  target: Target? = none,
   is_button_down: Bool = false,
   // A finger is the leader or a flapper from when it comes down until it lifts.
   pub readonly leader: Int? = none,
@@ -17,45 +21,61 @@ pub type Pointers {
 
 pub fn Pointers.new() -> Pointers { Pointers {} }
 
+// The place on the hillside that's being pointed at, or that last was.
+pub fn Pointers.aim(self, camera: Camera) -> Vector? {
+  match try @target {
+    :under(_, point) => camera.place_at(point)
+    :left_at(place) => place
+  }
+}
+
 pub fn Pointers.is_flapping(self) -> Bool { @is_button_down or not @flappers.is_empty() }
 
-pub fn Pointers.press(edit self, event: PointerEvent, place: Vector) {
+pub fn Pointers.press(edit self, event: PointerEvent, camera: Camera) {
   // A finger comes to lead only by touching the screen while none is leading.
   spec is_new_leader = lands(event) and old @leader is none and not (old @flappers).has(event.id)
   claim @leader == (if is_new_leader { some(event.id) } else { old @leader })
-  claim @may_have_aimed(event) or identical(@aim, old @aim)
+  claim @may_have_aimed(event) or identical(@target, old @target)
 
   if is_mouse(event) { @is_button_down = event.button == main_button }
   if lands(event) and @leader != event.id and not @flappers.has(event.id) {
     if @leader is none { @leader = event.id } else { @flappers.add(event.id) }
   }
 
-  @point(event, place)
+  @point(event, camera)
 }
 
-pub fn Pointers.move(edit self, event: PointerEvent, place: Vector) {
+pub fn Pointers.move(edit self, event: PointerEvent, camera: Camera) {
   // A pen's tip may take the lead or give it up, but no move hands it from one finger to another.
   claim is_change_of_tip(event) or @leader == old @leader
   claim @leader == old @leader or @leader is none or old @leader is none
   claim every id in old @flappers { @leader != id }
-  claim @may_have_aimed(event) or identical(@aim, old @aim)
+  claim @may_have_aimed(event) or identical(@aim(camera), old @aim(camera))
 
-  if not is_change_of_tip(event) { return @point(event, place) }
-  if event.pressure > 0.0 { @press(event, place) } else { @release(event) }
+  if not is_change_of_tip(event) { return @point(event, camera) }
+  if event.pressure > 0.0 { @press(event, camera) } else { @release(event, camera) }
 }
 
-pub fn Pointers.release(edit self, event: PointerEvent) {
+pub fn Pointers.release(edit self, event: PointerEvent, camera: Camera) {
   // Lifting a finger never moves the flag, or hands it to another.
   spec is_leader = (event.touch or event.pen) and old @leader == event.id
   claim @leader == (if is_leader { none } else { old @leader })
-  claim identical(@aim, old @aim)
+  claim identical(@aim(camera), old @aim(camera))
 
   if is_mouse(event) {
     @is_button_down = false
   } else if @leader == event.id {
     @leader = none
+    @leave(event, camera)
   } else {
     @flappers.swap_remove(event.id)
+  }
+}
+
+// A pointer that has left the picture points at nothing, so its aim stays on the hillside.
+pub fn Pointers.leave(edit self, event: PointerEvent, camera: Camera) {
+  if @target is some(:under(id, point)) and id == event.id {
+    @target = :left_at(camera.place_at(point))
   }
 }
 
@@ -66,10 +86,17 @@ spec fn Pointers.may_have_aimed(self, event: PointerEvent) -> Bool {
   @leader == event.id or not (event.touch or event.pen)
 }
 
-fn Pointers.point(edit self, event: PointerEvent, place: Vector) {
+fn Pointers.point(edit self, event: PointerEvent, camera: Camera) {
   // A pen that was held down through a pause is no longer a flapper, but it still has pressure.
   is_hovering = event.pen and event.pressure == 0.0 and not @flappers.has(event.id)
-  if is_mouse(event) or @leader == event.id or (is_hovering and @leader is none) { @aim = place }
+  if is_mouse(event) or @leader == event.id or (is_hovering and @leader is none) {
+    @target = :under(event.id, point_of(event, camera))
+  }
+}
+
+// The canvas is stretched over its element, which may not be quite the window's size.
+fn point_of(event: PointerEvent, camera: Camera) -> Vector {
+  Vector { x: event.x * (camera.width / event.width), y: event.y * (camera.height / event.height) }
 }
 
 fn is_mouse(event: PointerEvent) -> Bool { not event.touch and not event.pen }

@@ -1,3 +1,4 @@
+import ./art/camera { window_point }
 import ./input { controls_from }
 import ./rules/day { Day }
 
@@ -10,15 +11,21 @@ table Tool | id: Int {
 }
 
 // A tap puts a tool down if it's up, and lifts it if it's down. A squeeze does the same to the
-// pen's side button.
-type Step = tap(Tool) | slide(Tool) | squeeze
+// pen's side button. A tool that's up can be withdrawn from the picture.
+type Step = tap(Tool) | slide(Tool) | squeeze | withdraw(Tool)
 
 // What a tool is for is settled as it comes down.
 type Job = lead | flap
 
+const laptop = Camera(1280, 800, 1.0)
+
 // `button` is the one that has just changed, or -1 if none has.
-fn event_of(tool: Tool, button: Int, is_down: Bool) -> PointerEvent {
+fn event_of(tool: Tool, button: Int, is_down: Bool, point: Vector, camera: Camera) -> PointerEvent {
   PointerEvent {
+    x: point.x,
+    y: point.y,
+    width: camera.width,
+    height: camera.height,
     id: tool.id,
     touch: tool != :mouse and tool != :pen,
     pen: tool == :pen,
@@ -27,25 +34,43 @@ fn event_of(tool: Tool, button: Int, is_down: Bool) -> PointerEvent {
   }
 }
 
-fn Pointers.put_down(edit self, tool: Tool, place: Vector) {
-  @press(event_of(tool, 0, true), place)
+fn event_over(place: Vector, tool: Tool, button: Int, is_down: Bool) -> PointerEvent {
+  event_of(tool, button, is_down, window_point(laptop, place), laptop)
 }
 
-fn Pointers.drag(edit self, tool: Tool, place: Vector) { @move(event_of(tool, -1, true), place) }
-fn Pointers.lift(edit self, tool: Tool) { @release(event_of(tool, 0, false)) }
-fn Pointers.hover_pen(edit self, place: Vector) { @move(event_of(:pen, -1, false), place) }
+// The place as it comes back from the window, which rounds it a little.
+fn as_aimed(place: Vector) -> Vector { laptop.place_at(window_point(laptop, place)) }
 
+fn Pointers.put_down(edit self, tool: Tool, place: Vector) {
+  @press(event_over(place, tool, 0, true), laptop)
+}
+
+fn Pointers.drag(edit self, tool: Tool, place: Vector) {
+  @move(event_over(place, tool, -1, true), laptop)
+}
+
+fn Pointers.lift(edit self, tool: Tool) { @release(event_over(Vector {}, tool, 0, false), laptop) }
+
+fn Pointers.hover_pen(edit self, place: Vector) {
+  @move(event_over(place, :pen, -1, false), laptop)
+}
+
+// The view slides before every step, and the aim has to follow the tool that last gave it.
 test "through any gestures, each finger or pen keeps the job that it came down to do" (
   steps: List<Step>,
 ) {
   var pointers = Pointers(), jobs = Map<Tool, Job>(), aim: Vector? = none, is_squeezed = false
+  var aimer: (Tool, Vector)? = none
   for number, step in steps {
-    place = Vector { x: F64(number) }
+    camera = Camera(390, 844, 3.0).in_play(F64(number * 37 % 640))
+    point = Vector { x: F64(number), y: 500.0 }
+    if aimer is some((_, held_at)) { aim = camera.place_at(held_at) }
     is_led = jobs.values().has(:lead)
     (tool, button) = match step {
       :tap(tool) => (tool, 0)
       :slide(tool) => (tool, -1)
       :squeeze => (Tool.pen, 2)
+      :withdraw(tool) => (tool, -1)
     }
 
     // A browser reports a pointer's first press and its last release, and the rest as moves.
@@ -56,19 +81,26 @@ test "through any gestures, each finger or pen keeps the job that it came down t
     }
 
     is_pressed = jobs.has(tool) or (tool == :pen and is_squeezed)
-    event = event_of(tool, button, jobs.has(tool))
+    is_leaving = step is :withdraw(_) and not is_pressed
+    event = event_of(tool, button, jobs.has(tool), point, camera)
     match (was_pressed, is_pressed) {
-      (false, true) => pointers.press(event, place)
-      (true, false) => pointers.release(event)
-      else => pointers.move(event, place)
+      (false, true) => pointers.press(event, camera)
+      (true, false) => pointers.release(event, camera)
+      (false, false) if is_leaving => pointers.leave(event, camera)
+      else => pointers.move(event, camera)
     }
 
     is_lifting = (was_pressed and not is_pressed) or (step is :tap(_) and not jobs.has(tool))
     is_free_pen = tool == :pen and not jobs.has(tool) and not is_led
-    if not is_lifting and (tool == :mouse or jobs.get(tool) == :lead or is_free_pen) { aim = place }
+    if is_leaving or (is_lifting and step is :tap(_) and tool != :mouse) {
+      if aimer?.0 == tool { aimer = none }
+    } else if not is_lifting and (tool == :mouse or jobs.get(tool) == :lead or is_free_pen) {
+      aimer = (tool, point)
+      aim = camera.place_at(point)
+    }
 
     expect pointers.leader == Tool.all.first_where(other => jobs.get(other) == :lead)?.id
-    expect (pointers.aim, pointers.is_flapping()) == (aim, jobs.values().has(:flap))
+    expect (pointers.aim(camera), pointers.is_flapping()) == (aim, jobs.values().has(:flap))
   }
 }
 
@@ -76,7 +108,7 @@ const frog_terrace = Vector { x: 900.0, y: 500.0 }
 const long_terrace = Vector { x: 640.0, y: 660.0 }
 
 fn play(edit day: Day, pointers: Pointers, seconds: Int) {
-  for _ in 0..seconds * 60 { day.advance(controls_from(pointers, Set(), day)) }
+  for _ in 0..seconds * 60 { day.advance(controls_from(pointers, Set(), laptop, day)) }
 }
 
 // A page test has no pen, so this gives the day the controls that the page would.
@@ -102,10 +134,10 @@ test "the keeper walks after a pen that touches, and stands still for one that h
 test "a flapping pen doesn't move the flag, however lightly it's pressed" {
   var pointers = Pointers()
   pointers.put_down(:index, long_terrace)
-  pointers.press(event_of(:pen, 0, false), frog_terrace)
+  pointers.press(event_over(frog_terrace, :pen, 0, false), laptop)
   pointers.lift(:index)
-  pointers.move(event_of(:pen, -1, false), frog_terrace)
-  expect pointers.aim == long_terrace and pointers.is_flapping()
+  pointers.move(event_over(frog_terrace, :pen, -1, false), laptop)
+  expect pointers.aim(laptop) == as_aimed(long_terrace) and pointers.is_flapping()
 }
 
 test "a finger or a pen that's still down after a pause does nothing" {
@@ -116,6 +148,6 @@ test "a finger or a pen that's still down after a pause does nothing" {
 
 test "a pen leads if it lands with its side button held, or on its eraser" {
   var pointers = Pointers()
-  pointers.press(event_of(:pen, each(2, 5), true), frog_terrace)
-  expect pointers.leader == Tool.pen.id and pointers.aim == frog_terrace
+  pointers.press(event_over(frog_terrace, :pen, each(2, 5), true), laptop)
+  expect pointers.leader == Tool.pen.id and pointers.aim(laptop) == as_aimed(frog_terrace)
 }

@@ -1,29 +1,11 @@
 // The canvas that fills the window.
 import browser
-import ./art/camera { Camera }
 import ./art/scene
 import ./game
 import ./input
-import ./rules/vector { Vector }
+import ./viewpoint
 
-var lens = window_camera()
-
-fn window_camera() -> Camera {
-  (width, height) = Window.size()
-  Camera(width, height, window.device_pixel_ratio)
-}
-
-task follow_window {
-  loop {
-    await Window.wait_for(["resize"])
-    @lens = window_camera()
-  }
-}
-
-fn place_of(event: PointerEvent) -> Vector {
-  (across, down) = (event.x / event.width, event.y / event.height)
-  camera.unbend(@lens.view().at(across, down))
-}
+live lens = viewpoint.in_play
 
 live whereabouts = match game.today.hillside.plot_at(game.today.flag.at) {
   some(plot) => "The flag is over {plot.name}."
@@ -57,10 +39,11 @@ pub view Stage() {
     tabindex="-1"
     role="img"
     aria-label="The rice terraces. {@whereabouts}"
-    on.pointerdown={input.press_pointer(event, place_of(event))}
-    on.pointermove={input.move_pointer(event, place_of(event))}
+    on.pointerdown={input.press_pointer(event)}
+    on.pointermove={input.move_pointer(event)}
     on.pointerup={input.release_pointer(event)}
     on.pointercancel={input.release_pointer(event)}
+    on.pointerleave={input.lose_pointer(event)}
     on.contextmenu.prevent={}
   ></canvas>
 }
