@@ -16,14 +16,17 @@ test "the canvas follows the window's size" {
   expect tab.attribute(css("#stage"), "height") == "1000"
 }
 
-// Where a ring can appear in a window of this size, on any hillside.
+// Where a ring can appear in a window of this size, on any hillside. In a close view, that's all
+// the way across.
 fn ring_boxes(width: Int, height: Int) -> List<BoundingBox> {
-  view = Camera(width, height, 1.0).view()
+  camera = Camera(width, height, 1.0).in_play(0.0)
+  view = camera.view()
   zoom = F64(height) / view.height()
   Hill.all.flat_map(hill => Day(hill).crop.rice).map(rice => {
     middle = (bend(rice.at) - view.at(0.0, 0.0)) * zoom
     (x, y) = (middle.x - 36.0 * zoom, middle.y - 42.0 * zoom)
-    BoundingBox { x, y, width: 72.0 * zoom, height: 78.0 * zoom }
+    box = BoundingBox { x, y, width: 72.0 * zoom, height: 78.0 * zoom }
+    if camera.slide is none { box } else { BoundingBox { ..box, x: 0.0, width: F64(width) } }
   })
 }
 
@@ -81,6 +84,31 @@ test "in any window, nothing is over a ring, even with a tooltip up and no room 
 
     expect advice_shown(tab).starts_with("Walk the banks")
   }
+}
+
+// A close view has the least sky in the shortest window that gets one.
+test "in a window that's only just upright, nothing is over a ring in the closer view" {
+  set_time_limit(4m)
+  (has_touch, start) = (each(false, true), each("Open the gate", "New season"))
+  tab = open_menu(has_touch: has_touch)
+  tab.click("The Cloud Stairs")
+  tab.click(start)
+  for (width, height) in [
+    (600, 800), (541, 722), (540, 720), (420, 560), (390, 520), (360, 480), (320, 427), (315, 421),
+    (315, 420), (240, 320), (216, 289), (216, 288), (160, 214),
+  ] {
+    tab.resize(width, height)
+    if not has_touch {
+      tab.hover("Pause")
+      tab.hover("Call home")
+      wait(350ms)
+      if height > 288 { expect tab.has_text(role(:tooltip), "Bring on the sunset") }
+    }
+
+    expect (width, covers_a_ring(tab, everything, width, height)) == (width, false)
+  }
+
+  expect advice_shown(tab).starts_with("Walk the banks")
 }
 
 test "on a phone or a laptop, everything fits, and the bar can't cover a warning" {

@@ -12,6 +12,7 @@ import ./rules/tally { score_of }
 import ./rules/ticker { Ticker }
 import ./seasons
 import ./sounds
+import ./viewpoint
 
 // A single day ends in its report, and a season's day in an evening.
 pub type Screen = menu | playing | paused | report | evening | harvest
@@ -63,6 +64,7 @@ fn play(take day: Day) {
 
 fn begin(take first: Day, next: Screen) {
   input.let_go()
+  viewpoint.go_to_left_end()
   @today = first
   @last_counts = counts_of(@today)
   @was_day_refused = false
@@ -111,6 +113,7 @@ fn advance() {
   if @screen == :menu { return old_hand.work(edit @today) }
   controls = input.controls_for(@today)
   @today.advance(controls)
+  viewpoint.follow(@today.flag)
 }
 
 fn sound_changes() {

@@ -207,3 +207,10 @@ p.urgent {
     display: inline;
   }
 }
+
+/* An upright window has the closer view, which leaves less sky. */
+@media (max-width: 540px) and (min-height: 421px) and (max-aspect-ratio: 3 / 4) {
+  .hud {
+    --least-height: 35rem;
+  }
+}

@@ -107,21 +107,11 @@ h1 i {
   grid-column: 1 / 3;
 }
 
-.sideways {
-  position: relative;
-  display: none;
-  text-align: center;
-}
-
 @media (max-width: 600px) and (orientation: portrait) {
   .menu {
     left: 50%;
     translate: -50% -50%;
     padding: 14px 16px;
-  }
-
-  .sideways {
-    display: block;
   }
 }
 

@@ -27,7 +27,6 @@ pub view Menu() {
         for hill in Hill.all { <HillChoice hill={hill}/> }
       </div>
       <WaysToPlay hill={game.today.hill}/>
-      <small class="sideways">"Turn the screen sideways for bigger ducks."</small>
     </div>
   </section>
 }

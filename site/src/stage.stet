@@ -5,7 +5,7 @@ import ./game
 import ./input
 import ./viewpoint
 
-live lens = viewpoint.in_play
+live lens = if game.screen is :playing | :paused { viewpoint.in_play } else { viewpoint.whole }
 
 live whereabouts = match game.today.hillside.plot_at(game.today.flag.at) {
   some(plot) => "The flag is over {plot.name}."
@@ -14,9 +14,11 @@ live whereabouts = match game.today.hillside.plot_at(game.today.flag.at) {
 
 pub view Stage() {
   live hill = game.today.hill
+  live is_close = @lens.slide is not none
 
   task paint_frames {
-    restart on @lens, @hill
+    // One backdrop does for wherever the view slides.
+    restart on viewpoint.whole, @is_close, @hill
 
     await next_draw()
     canvas = document.element("canvas#stage")
@@ -24,7 +26,7 @@ pub view Stage() {
     backdrop = scene.backdrop_for(@lens, game.today.hillside)
     loop {
       aim = if game.screen == :playing { input.aim } else { none }
-      scene.paint(pen, @lens.view(), backdrop, game.today, aim)
+      scene.paint(pen, @lens, backdrop, game.today, aim)
 
       // A day that's paused or over needs no more painting.
       painted = (game.today.tick, game.screen)

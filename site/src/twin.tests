@@ -18,6 +18,10 @@ pub type Twin {
   frame_rate: Int,
   frames_behind: Int = 0,
   aim: Vector? = none,
+  window: (Int, Int) = (1280, 800),
+  // Where a close view would have its left side, and where in the window a finger is held.
+  pub readonly slide: F64 = 0.0,
+  finger: Vector? = none,
 }
 
 pub fn Twin.new(hill: Hill, frame_rate: Int = 4) -> Twin {
@@ -26,6 +30,12 @@ pub fn Twin.new(hill: Hill, frame_rate: Int = 4) -> Twin {
   wait(1s / frame_rate)
   tab.click("Open the gate")
   Twin { tab, frame_rate, day: Day(hill) }
+}
+
+pub fn twin_on_phone(hill: Hill, frame_rate: Int = 4) -> Twin {
+  var twin = Twin(hill, frame_rate: frame_rate)
+  twin.resize(390, 844)
+  twin
 }
 
 // The next day of a season that the browser has saved.
@@ -67,18 +77,33 @@ pub fn Twin.lead_to(edit self, place: Vector) {
   (x, y) = (bend(place).x.round(), bend(place).y.round())
   goal = unbend(Camera(1280, 800, 1.0).view().at(x / 1280.0, y / 800.0))
   loop {
-    @look().finger_down(canvas, x, y)
-    @aim = goal
-    for _ in 0..60 {
-      @day.advance(Controls { walk: walk_toward(@day.hillside, @day.keeper.spot, goal), aim: goal })
-    }
-
-    @frames_behind += @frame_rate
-    @look().finger_up()
+    @hold(x, y)
+    @play_for(1)
+    @lift()
     if walk_toward(@day.hillside, @day.keeper.spot, goal).is_empty() { return }
     expect @day.phase() != :night
     @play_for(1)
   }
+}
+
+pub fn Twin.hold(edit self, x: F64, y: F64) {
+  @look().finger_down(canvas, x, y)
+  @finger = Vector { x, y }
+}
+
+pub fn Twin.lift(edit self) {
+  @look().finger_up()
+  @aim = @under_finger()
+  @finger = none
+}
+
+fn Twin.under_finger(self) -> Vector? {
+  Camera(@window.0, @window.1, 1.0).in_play(@slide).place_at(try @finger)
+}
+
+pub fn Twin.resize(edit self, width: Int, height: Int) {
+  @look().resize(width, height)
+  @window = (width, height)
 }
 
 pub fn Twin.call_home(edit self) {
@@ -98,8 +123,19 @@ pub fn Twin.play_until(edit self, condition: fn(Day) -> Bool) {
   }
 }
 
-fn Twin.play_frame(edit self) {
-  for _ in 0..60 / @frame_rate { @day.advance(Controls { aim: @aim }) }
+pub fn Twin.play_frame(edit self) {
+  for _ in 0..60 / @frame_rate {
+    @day.advance(match @under_finger() {
+      some(goal) => Controls { walk: walk_toward(@day.hillside, @day.keeper.spot, goal), aim: goal }
+      none => Controls { aim: @aim }
+    })
+
+    // A close view is 640 wide, and goes just far enough to have the flag in its middle third.
+    flag = bend(@day.flag.at).x
+    if flag > @slide + 1280.0 / 3.0 { @slide = min(flag - 1280.0 / 3.0, 640.0) }
+    if flag < @slide + 640.0 / 3.0 { @slide = max(flag - 640.0 / 3.0, 0.0) }
+  }
+
   @frames_behind += 1
 }
 

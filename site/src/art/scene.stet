@@ -2,7 +2,7 @@
 import browser
 import ../rules/day { Day, dusk_ticks, ticks_per_second }
 import ../rules/duck { Duck }
-import ../rules/hillside { Area, Hillside }
+import ../rules/hillside { Hillside }
 import ../rules/steering
 import ../rules/vector { Vector }
 import ./brush { Pen, at_place, frame }
@@ -19,17 +19,17 @@ import ./water
 // Paints the scenery once, on a canvas of its own, so that each frame has only to copy it.
 pub fn backdrop_for(camera: Camera, hillside: Hillside) -> HTMLCanvasElement {
   canvas = document.create_element("canvas")
-  canvas.width = camera.pixel_width()
+  canvas.width = camera.pixel_width() * (if camera.slide is none { 1 } else { 2 })
   canvas.height = camera.pixel_height()
   if canvas.get_context("2d") is some(pen) {
-    frame(pen, camera.view())
-    land.paint(pen, camera.view(), hillside)
+    frame(pen, camera.panorama())
+    land.paint(pen, camera.panorama(), hillside)
   }
 
   canvas
 }
 
-pub fn paint(pen: Pen, view: Area, backdrop: HTMLCanvasElement, day: Day, aim: Vector?) {
+pub fn paint(pen: Pen, camera: Camera, backdrop: HTMLCanvasElement, day: Day, aim: Vector?) {
   // Whatever the hour, the picture has the warnings of the whole crop, and no brush goes over them.
   claim signs.paint_warnings called
   claim before signs.paint_warnings(_, crop) { identical(crop, day.crop) }
@@ -52,9 +52,10 @@ pub fn paint(pen: Pen, view: Area, backdrop: HTMLCanvasElement, day: Day, aim: V
 
   seconds = F64(day.tick) / F64(ticks_per_second)
   hour = hour_of(day)
+  (view, panorama) = (camera.view(), camera.panorama())
   frame(pen, view)
-  sky.paint(pen, view, hour, seconds)
-  pen.draw_image(backdrop, view.left, view.top, view.width(), view.height())
+  sky.paint(pen, panorama, hour, seconds)
+  pen.draw_image(backdrop, panorama.left, panorama.top, panorama.width(), panorama.height())
   water.paint(pen, day.hillside, hour, seconds)
   plants.paint(pen, day.crop, day.tick)
   labels.paint(pen, view, day)
@@ -62,7 +63,7 @@ pub fn paint(pen: Pen, view: Area, backdrop: HTMLCanvasElement, day: Day, aim: V
   paint_flock(pen, day)
   herder.paint_keeper(pen, day.keeper, day.flag)
   sky.cast_light(pen, view, hour)
-  sky.paint_fireflies(pen, view, hour, seconds)
+  sky.paint_fireflies(pen, panorama, hour, seconds)
   for duck in day.flock.out { paint_thought(pen, duck, day) }
   if day.phase() != :daylight { signs.paint_homecoming(pen, day) }
   if aim is some(place) { signs.paint_shortfall(pen, day, place) }
