@@ -32,7 +32,7 @@ pub fn backdrop_for(camera: Camera, hillside: Hillside) -> HTMLCanvasElement {
 pub fn paint(pen: Pen, camera: Camera, backdrop: HTMLCanvasElement, day: Day, aim: Vector?) {
   // Whatever the hour, the picture has the warnings of the whole crop, and no brush goes over them.
   claim signs.paint_warnings called
-  claim before signs.paint_warnings(_, crop) { identical(crop, day.crop) }
+  claim before signs.paint_warnings(_, _, crop) { identical(crop, day.crop) }
   claim before brush.fill() { not signs.paint_warnings returned _ }
   claim before brush.fill_area() { not signs.paint_warnings returned _ }
   claim before brush.stroke() { not signs.paint_warnings returned _ }
@@ -70,7 +70,7 @@ pub fn paint(pen: Pen, camera: Camera, backdrop: HTMLCanvasElement, day: Day, ai
   herder.paint_pole(pen, day.keeper, day.flag, F64(day.tick))
 
   // The warnings come last, so that nothing can hide one.
-  signs.paint_warnings(pen, day.crop)
+  signs.paint_warnings(pen, view, day.crop)
 }
 
 // The ducks lower down the hill are nearer, and so are painted last.

@@ -4,16 +4,22 @@ import math { pi, tau }
 import ../rules/crop { Crop, Rice, patch_radius }
 import ../rules/day { Day }
 import ../rules/flag { pole_reach }
+import ../rules/hillside { Area }
 import ../rules/rice { warning_ticks }
 import ../rules/vector { Vector }
 import ./brush { Pen, at_place, fill, jitter, oval, polygon, stroke, trace_oval, trace_to, write }
+import ./camera { bend }
 import ./yard
 
 const amber = "#ffc400"
 const red = "#ff3020"
 const ink = "#33291f"
 
-pub fn paint_warnings(pen: Pen, crop: Crop) {
+// How far a ring's paint goes from its middle, and how far in from the window's edge a sign is.
+const ring_reach = patch_radius + 3.0
+const sign_inset = 36.0
+
+pub fn paint_warnings(pen: Pen, view: Area, crop: Crop) {
   // Every patch that's warning gets its ring, wherever it is, and there are no other rings.
   claim every rice in crop.rice {
     if rice.patch.is_warning() {
@@ -25,10 +31,16 @@ pub fn paint_warnings(pen: Pen, crop: Crop) {
     any rice in crop.rice { is_ring_of(rice, place, share) }
   }
 
+  paint_edge_signs(pen, view, crop)
   for rice in crop.rice {
-    if not rice.patch.is_warning() { continue }
-    paint_ring(pen, rice.at, F64(rice.patch.warned_ticks()) / F64(warning_ticks))
+    if rice.patch.is_warning() { paint_ring(pen, rice.at, share_of(rice)) }
   }
+}
+
+fn share_of(rice: Rice) -> F64 { F64(rice.patch.warned_ticks()) / F64(warning_ticks) }
+
+fn color_of(share: F64) -> Literal {
+  if share < 0.7 { amber } else { red }
 }
 
 // Whether a ring at this place, and this full, shows the patch's warning. It's full just when the
@@ -42,7 +54,7 @@ spec fn is_ring_of(rice: Rice, place: Vector, share: F64) -> Bool {
 
 // A ring fills like a clock while the warning runs, and turns red before the first plant falls.
 fn paint_ring(pen: Pen, place: Vector, share: F64) {
-  color = if share < 0.7 { amber } else { red }
+  color = color_of(share)
   at_place(pen, place, () => {
     trace_oval(pen, 0.0, 0.0, patch_radius, patch_radius)
     if share >= 1.0 { fill(pen, "rgb(255 48 32 / 0.25)") }
@@ -54,6 +66,39 @@ fn paint_ring(pen: Pen, place: Vector, share: F64) {
     oval(pen, color, 0.0, -patch_radius, 9.0, 9.0)
     write(pen, "!", 0.0, 1.0 - patch_radius, 14, ink)
   })
+}
+
+// A close view leaves half of the hillside out, and no plant may fall there unannounced. The
+// patches of a row have their signs in much the same place, so the fullest goes on top.
+fn paint_edge_signs(pen: Pen, view: Area, crop: Crop) {
+  warning = crop.rice.filter(rice => rice.patch.is_warning())
+  for rice in warning.sorted_by(rice => rice.patch.warned_ticks()) {
+    point = bend(rice.at)
+    if point.x - ring_reach < view.left {
+      paint_edge_sign(pen, view.left + sign_inset, point.y, -1.0, share_of(rice))
+    } else if point.x + ring_reach > view.right {
+      paint_edge_sign(pen, view.right - sign_inset, point.y, 1.0, share_of(rice))
+    }
+  }
+}
+
+// A small ring on a dark plate, so that it isn't taken for one on the rice beneath it. Its arrow
+// points left if `side` is -1, and right if it's 1.
+fn paint_edge_sign(pen: Pen, x: F64, y: F64, side: F64, share: F64) {
+  color = color_of(share)
+  polygon(pen, color, [
+    (x + side * 18.0, y - 14.0),
+    (x + side * 34.0, y),
+    (x + side * 18.0, y + 14.0),
+  ])
+  stroke(pen, ink, 2.0)
+  oval(pen, ink, x, y, 22.0, 22.0)
+  trace_oval(pen, x, y, 15.0, 15.0)
+  stroke(pen, "#fff6dc", 2.0)
+  pen.begin_path()
+  pen.arc(x, y, 15.0, -pi / 2.0, -pi / 2.0 + tau * share)
+  stroke(pen, color, 7.0)
+  write(pen, "!", x, y + 1.0, 18, color)
 }
 
 // A dotted line shows that the pointer is further off than the pole can reach.

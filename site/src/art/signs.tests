@@ -1,20 +1,27 @@
-import test_tabs { BrowserTab }
+import test_tabs { BrowserTab, TestColor }
 import ../playing { canvas }
 import ../rules/hills { Hill }
 import ../rules/hillside { Plot }
+import ../rules/season { sleeping_out }
 import ../rules/tally { crop_in }
-import ../twin { Twin, way_round }
+import ../twin { Twin, twin_after, twin_on_phone, way_round }
+import ../viewpoint { Shot, close_shot }
 import ./camera { bend }
 
 with test_tabs
 
 type Paint = amber | red | other
 
-// `point` is in the picture, which is 1280 by 800, and sits as large as it can in mid-window.
-fn paint_at(tab: BrowserTab, window: Vector, point: Vector) -> Paint {
+// `point` is in the picture, which is 1280 by 800. It sits as large as it can in mid-window, unless
+// there's a close shot.
+fn paint_at(tab: BrowserTab, window: Vector, close: Shot?, point: Vector) -> Paint {
+  if close is some(shot) { return paint_of(shot.color(tab, point)) }
   zoom = min(window.x / 1280.0, window.y / 800.0)
   pixel = window / 2.0 + (point - Vector { x: 640.0, y: 400.0 }) * zoom
-  color = tab.color_at(canvas, pixel.x, pixel.y)
+  paint_of(tab.color_at(canvas, pixel.x, pixel.y))
+}
+
+fn paint_of(color: TestColor) -> Paint {
   match (color.r, color.g, color.b) {
     (255, 196, 0) => :amber
     (255, 48, 32) => :red
@@ -24,7 +31,7 @@ fn paint_at(tab: BrowserTab, window: Vector, point: Vector) -> Paint {
 
 // Checks a patch's ring at twelve places round the clock, and returns how many of them are filled.
 // It leaves out those that a neighbor's ring overlaps, and the very tip of the filled part.
-pub fn read_ring(tab: BrowserTab, rice: Rice, crop: Crop) -> Int {
+pub fn read_ring(tab: BrowserTab, rice: Rice, crop: Crop, close: Shot? = none) -> Int {
   box = tab.bounding_box(canvas)
   window = Vector { x: box.width, y: box.height }
   share = F64(rice.patch.warned_ticks()) / 120.0
@@ -38,7 +45,7 @@ pub fn read_ring(tab: BrowserTab, rice: Rice, crop: Crop) -> Int {
       continue
     }
 
-    expect (rice.at, hour, paint_at(tab, window, point))
+    expect (rice.at, hour, paint_at(tab, window, close, point))
       == (rice.at, hour, if turn < share { paint } else { :other })
     if turn < share { filled += 1 }
   }
@@ -46,7 +53,7 @@ pub fn read_ring(tab: BrowserTab, rice: Rice, crop: Crop) -> Int {
   // Even a ring that has only just appeared has its badge.
   badge = bend(rice.at) - Vector { y: 40.0 }
   if not rivals.any(other => bend(other.at).is_within(44.0, badge)) {
-    expect (rice.at, paint_at(tab, window, badge))
+    expect (rice.at, paint_at(tab, window, close, badge))
       == (rice.at, if share > 0.0 { paint } else { :other })
   }
 
@@ -94,4 +101,78 @@ test "the rings are still over their patches when the window changes to a phone'
   twin.lead_to(terrace.water().at(0.5, 0.5))
   twin.look().resize(844, 390, pixel_ratio: 3.0)
   watch_rings_fill(edit twin, terrace)
+}
+
+// How many of twelve places are filled round the sign that's level with this patch, and with what.
+fn read_sign(tab: BrowserTab, shot: Shot, rice: Rice) -> (Int, Paint) {
+  (x, y) = (bend(rice.at).x, bend(rice.at).y)
+  (edge, inward) = if x < shot.left + 320.0 { (shot.left, 1.0) } else { (shot.left + 640.0, -1.0) }
+  arrow = paint_of(shot.color(tab, Vector { x: edge + inward * 10.5, y }))
+  hours = List.filled_by(12, hour => {
+    turn = (F64(hour) + 0.5) / 12.0 * tau
+    paint_of(shot.color(tab, Vector {
+      x: edge + inward * 36.0 + turn.sin() * 15.0,
+      y: y - turn.cos() * 15.0,
+    }))
+  })
+
+  (hours.count(paint => paint != :other), arrow)
+}
+
+// Follows the fullest warning, which has to be out of view, until it has flattened a plant.
+fn watch_sign_fill(edit twin: Twin) {
+  standing = twin.day.crop.rice.sum(rice => Int(rice.patch.standing))
+  var warned_frames = 0
+  while twin.day.crop.rice.sum(rice => Int(rice.patch.standing)) == standing {
+    twin.play_frame()
+    fullest = twin.day.crop.rice.sorted_by(rice => rice.patch.warned_ticks()).last() else return
+    ticks = fullest.patch.warned_ticks()
+    if ticks == 0 { continue }
+
+    shot = close_shot(twin.slide)
+    expect (bend(fullest.at).x - shot.left - 320.0).abs() > 356.0
+    (filled, arrow) = read_sign(twin.look(), shot, fullest)
+    expect arrow == (if ticks < 84 { Paint.amber } else { Paint.red })
+    expect ticks / 10 <= filled <= ticks / 10 + 2
+    warned_frames += 1
+  }
+
+  expect warned_frames >= 8
+}
+
+test "on a phone, a crowd that's left behind has a sign at the edge before any rice falls" {
+  set_time_limit(2m)
+  var twin = twin_on_phone(:steps)
+  twin.play_for(6)
+  twin.hold(370.0, 480.0)
+  twin.play_for(5)
+  watch_sign_fill(edit twin)
+}
+
+test "on a phone, so has a crowd that wakes at the far end of the hillside" {
+  set_time_limit(2m)
+  var twin = twin_after(sleeping_out(:steps, 12, 2, Vector { x: 12.0, y: 12.0 }))
+  twin.resize(390, 844)
+  for rice in crop_in(twin.day.hillside.plots[2], twin.day.crop).rice {
+    expect read_sign(twin.look(), close_shot(0.0), rice) == (0, Paint.other)
+  }
+
+  watch_sign_fill(edit twin)
+}
+
+test "on a phone, a ring that's in view is over its patch, and has no sign" {
+  set_time_limit(2m)
+  var twin = Twin(:steps)
+  twin.play_for(8)
+  twin.lead_to(Vector { x: 760.0, y: 660.0 })
+  twin.resize(390, 844)
+  twin.play_until(day => {
+    day.crop.rice.any(rice => rice.patch.is_warning_over())
+      and day.crop.rice.all(rice => not rice.patch.is_warning() or 450.0 < rice.at.x < 900.0)
+  })
+
+  (tab, shot, crop) = (twin.look(), close_shot(twin.slide), twin.day.crop)
+  warning = crop.rice.filter(rice => rice.patch.is_warning())
+  expect twin.slide > 300.0 and warning.sum(rice => read_ring(tab, rice, crop, close: shot)) >= 6
+  expect warning.all(rice => read_sign(tab, shot, rice) == (0, Paint.other))
 }

@@ -1,3 +1,4 @@
+import ./crop { SnailBed }
 import ./hills { Hill }
 
 const steps = Hill.steps.hillside()
@@ -23,6 +24,19 @@ pub fn with_strays(flock: Flock, names: [Str], place: Vector, crop: Crop) -> Flo
   }
 
   Flock { size: flock.size, home: flock.home.filter(duck => not names.has(duck.name())), out }
+}
+
+// A whole flock of which the first `count` are out, in rows of eight that are this far apart, round
+// a bed of snails that they've all seen.
+pub fn with_sleepers(flock: Flock, count: Size, bed: SnailBed, spacing: Vector) -> Flock {
+  var out = flock.home.filter(duck => duck.number < count)
+  for index, edit duck in out {
+    duck.at = bed.spot.vector()
+    duck.look_for_snails([bed])
+    duck.at += Vector { x: F64(index % 8 - 4) * spacing.x, y: F64(index / 8 - 1) * spacing.y }
+  }
+
+  Flock { size: flock.size, home: flock.home.filter(duck => duck.number >= count), out }
 }
 
 fn Flock.follow(edit self, flag: Vector, supper: Vector?, ticks: Int) {

@@ -1,6 +1,6 @@
 import ./day { Controls }
 import ./duck { Temper }
-import ./flock { with_strays }
+import ./flock { with_sleepers, with_strays }
 import ./growth { weeded_to, weeds_left }
 import ./tally { crop_in, rice_standing }
 import ./vector { Vector }
@@ -56,6 +56,12 @@ pub fn with_two_out() -> Season {
   place = season.crop.beds[2].spot.vector() + Vector { x: -55.0 }
   season.flock = with_strays(season.flock, ["Mochi", "Pearl"], place, season.crop)
   season
+}
+
+// A first evening, on which this many ducks are sleeping out round the snails of one terrace.
+pub fn sleeping_out(hill: Hill, count: Size, terrace: Int, spacing: Vector) -> Season {
+  season = after_catching(none, 0, hill: hill)
+  Season { ..season, flock: with_sleepers(season.flock, count, season.crop.beds[terrace], spacing) }
 }
 
 test "a season of calling home at once chokes every terrace, and no rice grows or falls" {
