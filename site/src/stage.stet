@@ -26,7 +26,7 @@ pub view Stage() {
     backdrop = scene.backdrop_for(@lens, game.today.hillside)
     loop {
       aim = if game.screen == :playing { input.aim } else { none }
-      scene.paint(pen, @lens, backdrop, game.today, aim)
+      scene.paint(pen, @lens, backdrop, game.today, game.snail_bubbles, aim)
 
       // A day that's paused or over needs no more painting.
       painted = (game.today.tick, game.screen)

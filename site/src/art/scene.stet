@@ -1,11 +1,10 @@
 // The whole picture of a day, from back to front.
 import browser
 import ../rules/day { Day, dusk_ticks, ticks_per_second }
-import ../rules/duck { Duck }
 import ../rules/hillside { Hillside }
-import ../rules/steering
 import ../rules/vector { Vector }
 import ./brush { Pen, at_place, frame }
+import ./bubbles { Bubbles, is_lost, thinkers_in }
 import ./camera { Camera }
 import ./ducks
 import ./herder
@@ -29,7 +28,14 @@ pub fn backdrop_for(camera: Camera, hillside: Hillside) -> HTMLCanvasElement {
   canvas
 }
 
-pub fn paint(pen: Pen, camera: Camera, backdrop: HTMLCanvasElement, day: Day, aim: Vector?) {
+pub fn paint(
+  pen: Pen,
+  camera: Camera,
+  backdrop: HTMLCanvasElement,
+  day: Day,
+  bubbles: Bubbles,
+  aim: Vector?,
+) {
   // Whatever the hour, the picture has the warnings of the whole crop, and no brush goes over them.
   claim signs.paint_warnings called
   claim before signs.paint_warnings(_, _, crop) { identical(crop, day.crop) }
@@ -64,7 +70,7 @@ pub fn paint(pen: Pen, camera: Camera, backdrop: HTMLCanvasElement, day: Day, ai
   herder.paint_keeper(pen, day.keeper, day.flag)
   sky.cast_light(pen, view, hour)
   sky.paint_fireflies(pen, panorama, hour, seconds)
-  for duck in day.flock.out { paint_thought(pen, duck, day) }
+  paint_thoughts(pen, day, bubbles)
   if day.phase() != :daylight { signs.paint_homecoming(pen, day) }
   if aim is some(place) { signs.paint_shortfall(pen, day, place) }
   herder.paint_pole(pen, day.keeper, day.flag, F64(day.tick))
@@ -83,16 +89,18 @@ fn paint_flock(pen: Pen, day: Day) {
   }
 }
 
-fn paint_thought(pen: Pen, duck: Duck, day: Day) {
-  seen_flag = steering.flag_seen_from(duck.at, day.flag)
-  sees_grain =
-    day.phase() != :daylight and duck.at.is_within(steering.supper_sight, day.hillside.gate())
-  if sees_grain and not steering.is_led_in_terraces(duck.at, day.hillside, day.flag) { return }
+// A duck that's waiting for a bubble shows nothing, or question marks would bury the flock instead.
+fn paint_thoughts(pen: Pen, day: Day, bubbles: Bubbles) {
+  thinkers = thinkers_in(day)
+  for duck in day.flock.out {
+    if is_lost(duck, day) and not thinkers.has(duck.number) {
+      at_place(pen, duck.at, () => ducks.paint_puzzlement(pen))
+    }
+  }
 
-  if steering.temptation(duck, seen_flag) > 0.5 and not duck.is_feeding {
+  for number in bubbles.holders {
+    duck = day.flock.out.first_where(duck => duck.number == number) else continue
     at_place(pen, duck.at, () => ducks.paint_thought_of_snails(pen))
-  } else if seen_flag is none {
-    at_place(pen, duck.at, () => ducks.paint_puzzlement(pen))
   }
 }
 

@@ -1,8 +1,10 @@
 import test_tabs { BrowserTab, TestColor }
 import ../playing { canvas, color_over }
-import ../rules/duck { Temper }
+import ../rules/duck { Duck, Temper }
+import ../rules/season { sleeping_out }
+import ../rules/steering
 import ../rules/vector { Vector }
-import ../twin { Twin }
+import ../twin { Twin, twin_after }
 import ./camera { bend }
 
 with test_tabs
@@ -81,4 +83,36 @@ test "at dusk, a duck shows its thought of snails unless it's making for the gra
   tab = twin.look()
   expect tempted_near_the_grain(twin.day).any(duck => shows_snail_over(tab, duck))
     == is_over_terrace
+}
+
+// Ducks that are this far apart have bubbles that don't overlap.
+const well_apart = Vector { x: 26.0, y: 22.0 }
+
+test "of a flock that wakes thinking of snails, six have bubbles, or all if there are fewer" {
+  set_time_limit(2m)
+  (sleepers, shown) = each((24, 6), (7, 6), (6, 6), (4, 4))
+  var twin = twin_after(sleeping_out(:clouds, sleepers, 6, well_apart))
+  flock = twin.day.flock.out
+  expect thinkers_in(twin.day).size == sleepers
+  tab = twin.look()
+  expect flock.count(duck => shows_snail_over(tab, duck)) == shown
+}
+
+test "the six bubbles stay with their ducks from frame to frame" {
+  set_time_limit(2m)
+  var twin = twin_after(sleeping_out(:clouds, 24, 6, well_apart))
+  first_look = twin.look()
+  holders =
+    twin.day.flock.out.filter(duck => shows_snail_over(first_look, duck)).map(duck => duck.number)
+
+  // Most of the ducks start on a weed at once. After half a second, there are rings in the way.
+  for _ in 0..2 {
+    twin.play_frame()
+    tab = twin.look()
+    expect twin.day.flock.out.all(
+      duck => not holders.has(duck.number) or shows_snail_over(tab, duck)
+    )
+  }
+
+  expect holders.size == 6
 }
