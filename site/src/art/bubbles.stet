@@ -32,6 +32,8 @@ fn heeds_grain(duck: Duck, day: Day) -> Bool {
 
 // The numbers of the ducks that have a bubble. If they were chosen afresh, they would flicker.
 pub type Bubbles { pub readonly holders: List<Int> = [] }
+  claim @holders.size <= 6
+  claim every number in @holders { @holders.count(other => other == number) == 1 }
 
 pub fn Bubbles.new(thinkers: [Int]) -> Bubbles {
   var bubbles = Bubbles {}
@@ -40,6 +42,13 @@ pub fn Bubbles.new(thinkers: [Int]) -> Bubbles {
 }
 
 pub fn Bubbles.share_among(edit self, thinkers: [Int]) {
+  // Only a thinker has a bubble, and none goes without unless all six are taken.
+  claim every number in @holders { thinkers.has(number) }
+  claim @holders.size == 6 or every number in thinkers { @holders.has(number) }
+
+  // No bubble is taken from a duck that's still thinking.
+  claim every number in old @holders { @holders.has(number) == thinkers.has(number) }
+
   @holders.retain(number => thinkers.has(number))
   for number in thinkers {
     if @holders.size < most_bubbles and not @holders.has(number) { @holders.push(number) }

@@ -35,6 +35,17 @@ pub fn Camera.in_play(self, slide: F64) -> Camera {
 // Slides just far enough to have the flag in the middle third, or as far as the picture goes.
 // `flag_x` is how far across the picture the flag is.
 pub fn slide_after(slide: F64, flag_x: F64) -> F64 {
+  // The middle third is from 213⅓ to 426⅔ past the view's left side.
+  spec is_sensible = 0.0 <= slide <= 640.0 and flag_x.abs() <= 1e6
+  claim if is_sensible { 0.0 <= result <= 640.0 }
+  claim if is_sensible { flag_x - result >= 213.33 or result == 0.0 }
+  claim if is_sensible { flag_x - result <= 426.67 or result == 640.0 }
+
+  // The view moves only after a flag that's at the very edge of that, and so no further than it
+  // must.
+  claim if is_sensible and result > slide { flag_x - result >= 426.66 }
+  claim if is_sensible and result < slide { flag_x - result <= 213.34 }
+
   third = close_width / 3.0
   slide.clamp(flag_x - 2.0 * third, flag_x - third).clamp(0.0, stage.width() - close_width)
 }

@@ -39,6 +39,8 @@ pub fn paint(
   // Whatever the hour, the picture has the warnings of the whole crop, and no brush goes over them.
   claim signs.paint_warnings called
   claim before signs.paint_warnings(_, _, crop) { identical(crop, day.crop) }
+  claim before signs.paint_warnings(_, seen, _) { identical(seen, camera.view()) }
+  claim before frame(_, framed) { identical(framed, camera.view()) }
   claim before brush.fill() { not signs.paint_warnings returned _ }
   claim before brush.fill_area() { not signs.paint_warnings returned _ }
   claim before brush.stroke() { not signs.paint_warnings returned _ }
@@ -91,6 +93,8 @@ fn paint_flock(pen: Pen, day: Day) {
 
 // A duck that's waiting for a bubble shows nothing, or question marks would bury the flock instead.
 fn paint_thoughts(pen: Pen, day: Day, bubbles: Bubbles) {
+  claim ducks.paint_thought_of_snails.calls.size <= 6
+
   thinkers = thinkers_in(day)
   for duck in day.flock.out {
     if is_lost(duck, day) and not thinkers.has(duck.number) {

@@ -31,6 +31,12 @@ pub fn paint_warnings(pen: Pen, view: Area, crop: Crop) {
     any rice in crop.rice { is_ring_of(rice, place, share) }
   }
 
+  // Where the view cuts a ring off, a sign stands in for it.
+  claim paint_edge_signs called
+  claim before paint_edge_signs(_, seen, signed) {
+    identical(seen, view) and identical(signed, crop)
+  }
+
   paint_edge_signs(pen, view, crop)
   for rice in crop.rice {
     if rice.patch.is_warning() { paint_ring(pen, rice.at, share_of(rice)) }
@@ -71,14 +77,43 @@ fn paint_ring(pen: Pen, place: Vector, share: F64) {
 // A close view leaves half of the hillside out, and no plant may fall there unannounced. The
 // patches of a row have their signs in much the same place, so the fullest goes on top.
 fn paint_edge_signs(pen: Pen, view: Area, crop: Crop) {
-  warning = crop.rice.filter(rice => rice.patch.is_warning())
-  for rice in warning.sorted_by(rice => rice.patch.warned_ticks()) {
-    point = bend(rice.at)
-    if point.x - ring_reach < view.left {
-      paint_edge_sign(pen, view.left + sign_inset, point.y, -1.0, share_of(rice))
-    } else if point.x + ring_reach > view.right {
-      paint_edge_sign(pen, view.right - sign_inset, point.y, 1.0, share_of(rice))
+  // No warning goes unseen: its ring is between the sides of the view, or it has a sign.
+  claim every rice in crop.rice {
+    if rice.patch.is_warning() and is_cut_off(rice, view) {
+      any paint_sign_for(_, _, signed) returned _ { identical(signed, rice) }
     }
+  }
+
+  claim before paint_sign_for(_, seen, signed) {
+    identical(seen, view) and signed.patch.is_warning() and is_cut_off(signed, view)
+  }
+
+  for rice in crop.rice.sorted_by(rice => rice.patch.warned_ticks()) {
+    x = bend(rice.at).x
+    is_in_view = not (x - ring_reach < view.left or x + ring_reach > view.right)
+    if rice.patch.is_warning() and not is_in_view { paint_sign_for(pen, view, rice) }
+  }
+}
+
+spec fn is_cut_off(rice: Rice, view: Area) -> Bool {
+  bend(rice.at).x - 36.0 < view.left or bend(rice.at).x + 36.0 > view.right
+}
+
+fn paint_sign_for(pen: Pen, view: Area, rice: Rice) {
+  // The sign is just inside the edge that cuts the ring off, level with the ring, and as full.
+  spec is_left = bend(rice.at).x - 36.0 < view.left
+  claim paint_edge_sign called
+  claim before paint_edge_sign(_, x, y, side, share) {
+    identical((x, side), if is_left { (view.left + 36.0, -1.0) } else { (view.right - 36.0, 1.0) })
+      and identical(y, bend(rice.at).y)
+      and share == F64(rice.patch.warned_ticks()) / 120.0
+  }
+
+  point = bend(rice.at)
+  if point.x - ring_reach < view.left {
+    paint_edge_sign(pen, view.left + sign_inset, point.y, -1.0, share_of(rice))
+  } else {
+    paint_edge_sign(pen, view.right - sign_inset, point.y, 1.0, share_of(rice))
   }
 }
 
