@@ -36,7 +36,7 @@ pub fn Pointers.press(edit self, event: PointerEvent, camera: Camera) {
   spec is_new_leader = lands(event) and old @leader is none and not (old @flappers).has(event.id)
   claim @leader == (if is_new_leader { some(event.id) } else { old @leader })
   claim @may_have_aimed(event) or identical(@target, old @target)
-  claim if is_mouse(event) or @leader == event.id { @aims_under(point_of(event, camera)) }
+  claim if is_mouse(event) or @leader == event.id { @follows(event, camera) }
 
   if is_mouse(event) { @is_button_down = event.button == main_button }
   if lands(event) and @leader != event.id and not @flappers.has(event.id) {
@@ -54,9 +54,7 @@ pub fn Pointers.move(edit self, event: PointerEvent, camera: Camera) {
   claim @may_have_aimed(event) or identical(@aim(camera), old @aim(camera))
 
   // The mouse, the leader, and a pen that hovers while none leads, aim at what's under them.
-  claim if @may_have_aimed(event) and not is_change_of_tip(event) {
-    @aims_under(point_of(event, camera))
-  }
+  claim if @may_have_aimed(event) and not is_change_of_tip(event) { @follows(event, camera) }
 
   if not is_change_of_tip(event) { return @point(event, camera) }
   if event.pressure > 0.0 { @press(event, camera) } else { @release(event, camera) }
@@ -69,7 +67,7 @@ pub fn Pointers.release(edit self, event: PointerEvent, camera: Camera) {
   claim identical(@aim(camera), old @aim(camera))
 
   // The aim that the leader gave stays on the hillside from then on, however the view moves.
-  claim if is_leader and old @target is some(:under(id, _)) and id == event.id {
+  claim if is_leader and old @is_aimed_by(event) {
     every later: Camera { identical(@aim(later), old @aim(camera)) }
   }
 
@@ -90,9 +88,15 @@ pub fn Pointers.leave(edit self, event: PointerEvent, camera: Camera) {
   }
 }
 
-// Whether the aim is whatever is under this point of the window, however the view moves.
-spec fn Pointers.aims_under(self, point: Vector) -> Bool {
-  every camera: Camera { identical(@aim(camera), some(camera.place_at(point))) }
+// Whether the aim is this pointer's, and is whatever is under it however the view moves.
+spec fn Pointers.follows(self, event: PointerEvent, camera: Camera) -> Bool {
+  point = point_of(event, camera)
+  @is_aimed_by(event)
+    and every later: Camera { identical(@aim(later), some(later.place_at(point))) }
+}
+
+spec fn Pointers.is_aimed_by(self, event: PointerEvent) -> Bool {
+  @target is some(:under(id, _)) and id == event.id
 }
 
 // No finger but the leader ever moves the flag. A pen may do so from the air, while none is

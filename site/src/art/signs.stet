@@ -31,8 +31,9 @@ pub fn paint_warnings(pen: Pen, view: Area, crop: Crop) {
     any rice in crop.rice { is_ring_of(rice, place, share) }
   }
 
-  // Where the view cuts a ring off, a sign stands in for it.
+  // Where the view cuts a ring off, a sign stands in for it. No sign goes over a ring.
   claim paint_edge_signs called
+  claim before paint_edge_signs() { not paint_ring returned _ }
   claim before paint_edge_signs(_, seen, signed) {
     identical(seen, view) and identical(signed, crop)
   }
