@@ -44,3 +44,40 @@ I played the built page in headless Chromium, with a mouse, keys and an emulated
 - 24 seasons of random play, by the rules alone. All 120 evenings read back from their saves unchanged, and no duck was left outside the banks.
 - The bar, with its longest advice, stayed above the top rings in 182 window sizes.
 - Storage that's denied, releasing the mouse over the bar, and "New season" in a tab that came back after another had saved one.
+
+## 2027-01-09, of e7bb98e
+
+The code is the same as in the review above, so I looked elsewhere, mostly at what a browser can do to the page. I used the built page in headless Chromium, and had no real phone. I found two more bugs, and the first breaks SPEC.md's rule about a visible warning.
+
+### Bugs, worst first
+
+**5. After a pinch on the menu or a report, the day is stuck zoomed in, and rice falls with no warning in sight.** A phone's player may well pinch to read the small print, or to look at a before-and-after picture.
+
+- Input: on a touch screen of 390 by 844, spread two fingers on the menu until it's about 1.85 times as large. Drag "New season" into view, and tap it. The screen then showed 210 by 455 of the page, from (114, 341). Wait five seconds, hold a finger on Banana Terrace for just over a second, and slide it to the screen's right edge.
+- Right: "Rice is damaged only by crowding that lasts beyond a visible warning", and README.md gives a ring that's out of view a sign at the window's edge. Much the same moves with no zoom do show the signs and the red advice.
+- Seen: the rice went from 100% to 93% in 15 seconds. In 19 screenshots taken during the crowding, there was no ring, sign or advice. The whole bar was off the screen, with the clock and Pause.
+- Pinching, dragging and a double tap didn't undo the zoom during play, and in another run neither did turning the phone. The way out that I found was to leave the tab, which pauses, and pinch on the pause dialog.
+- An evening does it too. Zoom in 1.8 times on "Next day" and tap it, and day 2 runs with little but sky and grass in view. The pond, the flag and Pause are all off the screen.
+
+**6. If the browser's graphics are reset, the hillside disappears and doesn't come back.** That can happen when a driver restarts, or when a phone reclaims memory from a tab in the background.
+
+- Input: start Chromium with its canvases on the GPU (`--use-angle=swiftshader --enable-unsafe-swiftshader --ignore-gpu-blocklist --enable-gpu-rasterization`). Start a season and pause. Send the DevTools command `Browser.crashGpuProcess`, wait until the canvas has had `contextlost` and `contextrestored`, and carry on.
+- Right: the day looks as it did before the pause, since the browser has given the canvas back.
+- Seen: the hill, the banks, the water, the yard and the gate were gone. The rice stood on a flat orange or red ground, and every duck left a smear. The keeper can walk only on banks, and none could be seen. The clock ran on, and "Start over" didn't mend it.
+- After a reset on an evening, the before-and-after pictures and the roll call's ducks were blank, and "Next day" had no hillside either. Resizing the window brought the hillside back.
+
+### For the owner to decide
+
+- **A leading finger may cover an edge sign.** At 390 wide, a sign is 27 pixels across, and its middle is 22 from the edge. TICKET.md's case 3 holds the finger 20 from the edge, level with the terrace. So a player who's hurrying toward a ring has a finger where its sign is. This is from the measurements, and needs a real phone.
+- **H, M and P do nothing on a Russian keyboard,** though the walking keys work. I sent them as emulated events. The bar's buttons are the way round.
+- **Escape doesn't pause while a tooltip is up.** With the mouse resting on Mute, one press left the day running.
+
+### What held
+
+- A flock that was put in each of the 88 corners of the plots could be led home. In 87 every duck was in by dark, and in the other the last two had reached the gate. This and the next two are by the rules alone.
+- On 278 patches, flapping over a half-full ring saved all of that patch's plants.
+- With 9,000 random sets of held keys, the keeper always came to rest.
+- With storage full, an unsaved evening outlasted a second tab, freezing and Back. A save that was cut short, and data that was cleared in mid-day, did as README.md and the page say.
+- Back in mid-day returns to a pause. Double clicks on "New season", "Continue", "Next day" and Pause each acted once. The keys still work after sunset disables a focused "Call home", and P works with Caps Lock.
+- The menu, the pause, an evening and the question about replacing a season were usable at 667 by 375, 568 by 320 and 320 by 568, in dark mode, and with forced colors.
+- On The Cloud Stairs, the clock kept time with the processor slowed six times, at 13 frames a second.
