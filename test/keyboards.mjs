@@ -22,3 +22,43 @@ await test("H calls home on Dvorak and on QWERTY", laptop, async page => {
     await page.choose("Start over")
   }
 })
+
+const heldKeys =
+  ["KeyW", "KeyA", "KeyS", "KeyD", "ArrowUp", "ArrowLeft", "ArrowDown", "ArrowRight", "Space"]
+
+// What the keys that go by their letters have done.
+async function ordersGiven(page) {
+  return {
+    h: await page.text("#clock dt") === "Dark in",
+    m: await page.run(() => document.querySelector("[aria-label=Mute]").ariaPressed === "true"),
+    p: await page.isPaused(),
+  }
+}
+
+await test("no key that walks or flaps gives an order, whatever it types", laptop, async page => {
+  await page.choose("Open the gate")
+  for (const code of heldKeys) {
+    for (const key of ["h", "m", "p", "H", "M", "P"]) {
+      await page.press(code, key)
+      const expected = { code, key, h: false, m: false, p: false }
+      assert.deepEqual({ code, key, ...await ordersGiven(page) }, expected)
+    }
+  }
+
+  await page.choose("Pause")
+  for (const code of heldKeys) {
+    await page.press(code, "p")
+    assert.ok(await page.isPaused(), code)
+  }
+})
+
+await test("any other key gives the order of the letter that it types", laptop, async page => {
+  await page.choose("Open the gate")
+  await page.press("KeyC", "m")
+  assert.deepEqual(await ordersGiven(page), { h: false, m: true, p: false })
+  await page.press("KeyO", "p")
+  assert.deepEqual(await ordersGiven(page), { h: false, m: true, p: true })
+  await page.press("KeyR", "p")
+  await page.press("KeyH", "d")
+  assert.deepEqual(await ordersGiven(page), { h: false, m: true, p: false })
+})

@@ -45,11 +45,15 @@ fn walk_for(pointers: Pointers, place: Vector?, keys: Set<Text>, day: Day) -> Li
   Direction.all.filter(way => keys.any(code => direction_of(code) == way))
 }
 
+pub fn walks_or_flaps(event: KeyEvent) -> Bool {
+  direction_of(event.code) is not none or event.code == flap_key
+}
+
 pub fn press_key(event: KeyEvent) {
   // A Mac doesn't report a key that's let go while Command is down.
   if event.meta { @held_keys = Set<Text>() }
   if event.ctrl or event.meta or event.alt { return }
-  if direction_of(event.code) is none and event.code != flap_key { return }
+  if not walks_or_flaps(event) { return }
   event.prevent_default()
   @held_keys.add(event.code)
 }

@@ -4,9 +4,12 @@ import widgets/shortcuts
 import ./commands
 import ./game
 import ./guide
+import ./input
 
 // The page doesn't hear the keys that are pressed in a dialog.
 fn press_key(event: KeyEvent) {
+  claim if input.walks_or_flaps(event) { game.resume never called }
+
   commands.disarm_held_key(event)
   if shortcuts.keys_of(event) == "p" and not event.repeat { game.resume() }
 }

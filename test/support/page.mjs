@@ -1,7 +1,8 @@
 // Drives the built page in Chromium, for what a page test can't do: a pinch that lasts, a reset of
 // the graphics, or another keyboard's layout.
 import { spawn } from "node:child_process"
-import { mkdtempSync, readFileSync, rmSync } from "node:fs"
+import { mkdtempSync, readFileSync } from "node:fs"
+import { rm } from "node:fs/promises"
 import { createServer } from "node:http"
 import { tmpdir } from "node:os"
 import { extname, join } from "node:path"
@@ -78,9 +79,9 @@ class Browser {
 
   async close() {
     const closed = new Promise(resolve => this.#process.once("close", resolve))
-    this.#process.kill()
+    this.send("Browser.close").catch(() => this.#process.kill())
     await closed
-    rmSync(this.#profile, { recursive: true, force: true, maxRetries: 5 })
+    await rm(this.#profile, { recursive: true, force: true, maxRetries: 10 })
   }
 }
 
