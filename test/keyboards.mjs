@@ -7,9 +7,12 @@ await test("on Workman, the key that walks right doesn't call home", laptop, asy
   await page.choose("New season")
   await page.press("KeyD", "h", 0.5)
   assert.equal(await page.text("#clock dt"), "Sunset in")
+
+  // It takes as long again to carry the flag out of the pond.
+  await page.press("KeyD", "h", 0.5)
   assert.equal(await page.flagIsOver(), "Long Terrace")
   await page.play(3)
-  assert.equal(await page.clock(), "1:27")
+  assert.equal(await page.clock(), "1:26")
   assert.doesNotMatch(await page.run(() => JSON.stringify(localStorage)), /flock/)
 })
 

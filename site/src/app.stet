@@ -8,15 +8,9 @@ import ./input
 import ./menu { Menu }
 import ./pause { Pause }
 import ./report { Report }
-import ./sounds
 import ./stage { Stage }
 
 fn press_key(event: KeyEvent) {
-  // A key that walks or flaps does nothing else, whatever it types.
-  claim if input.walks_or_flaps(event) {
-    game.call_home never called and game.pause never called and sounds.toggle never called
-  }
-
   commands.disarm_held_key(event)
   if game.screen != :playing { return }
   input.press_key(event)

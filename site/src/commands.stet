@@ -1,6 +1,7 @@
 // The keys that are pressed once, where those in input.stet are held down.
 import widgets/shortcuts { Command }
 import ./game { Screen }
+import ./input
 import ./sounds
 
 type Order = pause | call_home | mute
@@ -10,7 +11,7 @@ var listener = shortcuts.Listener()
 // The screen that was up when a key was last pressed afresh.
 var pressed_on: Screen? = none
 
-const all: List<Command<Order>> = [
+live all: List<Command<Order>> = [
   Command { id: Order.pause, label: "Pause", keys: "p" },
   Command { id: Order.pause, label: "Pause", keys: "escape" },
   Command { id: Order.call_home, label: "Call home early", keys: "h" },
@@ -18,8 +19,13 @@ const all: List<Command<Order>> = [
 ]
 
 pub fn press_key(event: KeyEvent) {
-  if event.repeat { return }
-  order = @listener.press(event, all) else return
+  // A key that walks or flaps does nothing else, whatever it types.
+  claim if input.walks_or_flaps(event) {
+    game.call_home never called and game.pause never called and sounds.toggle never called
+  }
+
+  if event.repeat or input.walks_or_flaps(event) { return }
+  order = @listener.press(event, @all) else return
   match order {
     :pause => game.pause()
     :call_home => game.call_home()

@@ -11,7 +11,8 @@ fn press_key(event: KeyEvent) {
   claim if input.walks_or_flaps(event) { game.resume never called }
 
   commands.disarm_held_key(event)
-  if shortcuts.keys_of(event) == "p" and not event.repeat { game.resume() }
+  if event.repeat or input.walks_or_flaps(event) { return }
+  if shortcuts.keys_of(event) == "p" { game.resume() }
 }
 
 pub view Pause() {
