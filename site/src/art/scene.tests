@@ -98,6 +98,15 @@ test "of a flock that wakes thinking of snails, six have bubbles, or all if ther
   expect flock.count(duck => shows_snail_over(tab, duck)) == shown
 }
 
+test "a bubble stays for half a second, though its duck starts on a weed at once" {
+  set_time_limit(2m)
+  var twin = twin_after(sleeping_out(:clouds, 6, 6, well_apart))
+  twin.play_frame()
+  expect thinkers_in(twin.day).size < 6
+  tab = twin.look()
+  expect twin.day.flock.out.count(duck => shows_snail_over(tab, duck)) == 6
+}
+
 test "the six bubbles stay with their ducks from frame to frame" {
   set_time_limit(2m)
   var twin = twin_after(sleeping_out(:clouds, 24, 6, well_apart))
