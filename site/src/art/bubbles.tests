@@ -42,3 +42,70 @@ test "when there are bubbles enough, a duck stops thinking of snails while it ea
   expect thinkers_in(day).size < 6
   expect day.flock.out.all(duck => thinkers_in(day).has(duck.number) != duck.is_feeding)
 }
+
+// Looks at the bubbles as a player would, and times them by a watch of its own.
+type Onlooker { shown: List<Int> = [], changed_at: Map<Int, Int> = Map(), changes: Int = 0 }
+
+fn Onlooker.check(edit self, bubbles: Bubbles, thinkers: [Int], out: [Int], tick: Int) {
+  expect bubbles.holders.size <= 6
+  for number in 0..32 {
+    (had, has) = (@shown.has(number), bubbles.holders.has(number))
+    is_too_soon = @changed_at.get(number) is some(then) and tick - then < 30
+    if not out.has(number) {
+      expect not has
+    } else if is_too_soon {
+      expect (tick, number, has) == (tick, number, had)
+    } else if thinkers.has(number) {
+      expect has or (not had and bubbles.holders.size == 6)
+    } else {
+      expect not has
+    }
+
+    if has != had {
+      @changed_at[number] = tick
+      @changes += 1
+    }
+  }
+
+  @shown = bubbles.holders
+}
+
+type DuckNumber = Int where 0 <= it < 10
+type Ticks = Int where 1 <= it <= 35
+
+type Happening = change_of_mind(List<DuckNumber>) | homecoming(DuckNumber) | lull(Ticks)
+
+test "however thoughts come and go, bubbles follow as closely as half a second apiece allows" (
+  happenings: List<Happening>,
+) {
+  var thinkers = List<Int>(), out = List.filled_by(10, number => number), tick = 0
+  var bubbles = Bubbles(thinkers), onlooker = Onlooker {}
+  for happening in happenings {
+    match happening {
+      :change_of_mind(ducks) => thinkers = out.filter(duck => thinkers.has(duck) != ducks.has(duck))
+      :homecoming(duck) => out.retain(other => other != duck)
+      :lull(_) => {}
+    }
+
+    thinkers.retain(duck => out.has(duck))
+    for _ in 0..(if happening is :lull(ticks) { ticks } else { 1 }) {
+      tick += 1
+      bubbles.share_among(thinkers)
+      onlooker.check(bubbles, thinkers, out, tick)
+    }
+  }
+}
+
+test "no bubble flickers from dawn to dark, in a single day or after a night out" {
+  set_time_limit(2m)
+  var day = if each(false, true) { wake(24, 6) } else { Day(:steps) }
+  var bubbles = Bubbles(thinkers_in(day)), onlooker = Onlooker {}
+  while day.phase() != :night {
+    out = day.flock.out.map(duck => Int(duck.number))
+    onlooker.check(bubbles, thinkers_in(day), out, day.tick)
+    old_hand.work(edit day)
+    bubbles.share_among(thinkers_in(day))
+  }
+
+  expect onlooker.changes > 20
+}
