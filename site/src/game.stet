@@ -1,6 +1,6 @@
 // The state of the game, and the loop that runs it.
 import storage
-import ./art/bubbles { Bubbles, thinkers_in }
+import ./art/bubbles { Bubbles }
 import ./input
 import ./rules/bests { Bests }
 import ./rules/cues { counts_of, cues_between }
@@ -24,7 +24,7 @@ pub var screen = Screen.menu
 pub var today = old_hand.day_under_way(:steps)
 
 // The ducks whose thoughts of snails are shown. The day knows nothing of this.
-pub var snail_bubbles = Bubbles(thinkers_in(@today))
+pub var snail_bubbles = Bubbles(@today)
 
 // How things stood at the last frame, from which to tell what should be heard.
 var last_counts = counts_of(@today)
@@ -70,7 +70,7 @@ fn begin(take first: Day, next: Screen) {
   input.let_go()
   viewpoint.go_to_left_end()
   @today = first
-  @snail_bubbles = Bubbles(thinkers_in(@today))
+  @snail_bubbles = Bubbles(@today)
   @last_counts = counts_of(@today)
   @was_day_refused = false
   @screen = next
@@ -107,11 +107,11 @@ task run_the_day {
   var clock = Ticker(), last_frame = await Window.next_frame()
   loop {
     now = await Window.next_frame()
-    for _ in 0..clock.ticks_in(now - last_frame) {
-      advance()
-      @snail_bubbles.share_among(thinkers_in(@today))
-    }
+    ticks = clock.ticks_in(now - last_frame)
+    for _ in 0..ticks { advance() }
 
+    // Bubbles change only at a tick that's painted, so none seems short-lived on a slow screen.
+    if ticks > 0 { @snail_bubbles.follow(@today) }
     last_frame = now
     sound_changes()
     if @today.phase() == :night { end_day() }

@@ -4,7 +4,7 @@ import ../rules/day { Day, dusk_ticks, ticks_per_second }
 import ../rules/hillside { Hillside }
 import ../rules/vector { Vector }
 import ./brush { Pen, at_place, frame }
-import ./bubbles { Bubbles, is_lost, thinkers_in }
+import ./bubbles { Bubbles }
 import ./camera { Camera }
 import ./ducks
 import ./herder
@@ -91,17 +91,10 @@ fn paint_flock(pen: Pen, day: Day) {
   }
 }
 
-// A duck that's waiting for a bubble shows nothing, or question marks would bury the flock instead.
 fn paint_thoughts(pen: Pen, day: Day, bubbles: Bubbles) {
   claim ducks.paint_thought_of_snails.calls.size <= 6
 
-  thinkers = thinkers_in(day)
-  for duck in day.flock.out {
-    if is_lost(duck, day) and not thinkers.has(duck.number) {
-      at_place(pen, duck.at, () => ducks.paint_puzzlement(pen))
-    }
-  }
-
+  for duck in bubbles.puzzled_in(day) { at_place(pen, duck.at, () => ducks.paint_puzzlement(pen)) }
   for number in bubbles.holders {
     duck = day.flock.out.first_where(duck => duck.number == number) else continue
     at_place(pen, duck.at, () => ducks.paint_thought_of_snails(pen))

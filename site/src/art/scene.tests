@@ -5,6 +5,7 @@ import ../rules/season { sleeping_out }
 import ../rules/steering
 import ../rules/vector { Vector }
 import ../twin { Twin, twin_after }
+import ./bubbles { thinkers_in }
 import ./camera { bend }
 
 with test_tabs
