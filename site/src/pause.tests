@@ -1,5 +1,5 @@
-import test_tabs { css, role, wait }
-import ./playing { hold, keeper_is_at, open_game, open_menu, reading }
+import test_tabs { BrowserTab, css, role, wait }
+import ./playing { canvas, flag_is_over, hold, keeper_is_at, open_game, open_menu, reading }
 
 with test_tabs
 
@@ -71,4 +71,40 @@ test "the game's keys do nothing in the menu" {
   tab.hide()
   tab.show()
   expect tab.is_visible("Open the gate") and not tab.is_visible(role(:dialog, "Paused"))
+}
+
+test "after a pause, the flag still aims at a mouse that hasn't moved" {
+  key = each("p", "escape")
+  tab = open_game()
+  tab.point_at(canvas, 400.0, 640.0)
+  tab.press(key)
+  tab.press(key)
+  hold(tab, "d", 1s)
+  expect flag_is_over(tab, "the pond")
+}
+
+test "a mouse that's moved during a pause aims as soon as the day goes on" {
+  tab = open_game()
+  tab.point_at(canvas, 400.0, 640.0)
+  tab.press("p")
+  point_in_pause(tab, 600.0, 660.0)
+  tab.press("p")
+  wait(1s)
+  expect flag_is_over(tab, "Long Terrace")
+}
+
+// The dialog's backdrop is over the whole window.
+fn point_in_pause(tab: BrowserTab, x: F64, y: F64) {
+  paper = tab.bounding_box(role(:dialog, "Paused"))
+  tab.point_at(role(:dialog, "Paused"), x - paper.x, y - paper.y)
+}
+
+test "an aim that a finger left is still there after a pause" {
+  tab = open_game(has_touch: true)
+  tab.finger_down(canvas, 400.0, 640.0)
+  tab.finger_up()
+  tab.tap("Pause")
+  tab.tap("Carry on")
+  hold(tab, "d", 1s)
+  expect flag_is_over(tab, "the pond")
 }
