@@ -68,5 +68,5 @@ pub fn lose_pointer(event: PointerEvent) { @pointing.leave(event, viewpoint.in_p
 // A key or a button that's let go while the game isn't listening is never reported.
 pub fn let_go() {
   @held_keys = Set<Text>()
-  @pointing = Pointers()
+  @pointing.let_go(viewpoint.in_play)
 }

@@ -88,6 +88,16 @@ pub fn Pointers.leave(edit self, event: PointerEvent, camera: Camera) {
   }
 }
 
+// At a pause, every finger counts as lifted and the button as let go.
+pub fn Pointers.let_go(edit self, camera: Camera) {
+  claim @leader is none and not @is_flapping()
+
+  // The aim stays at its place on the hillside, however the view moves.
+  claim every later: Camera { identical(@aim(later), old @aim(camera)) }
+
+  self = Pointers()
+}
+
 // Whether the aim is this pointer's, and is whatever is under it however the view moves.
 spec fn Pointers.follows(self, event: PointerEvent, camera: Camera) -> Bool {
   point = point_of(event, camera)

@@ -11,11 +11,11 @@ table Tool | id: Int {
 }
 
 // A tap puts a tool down if it's up, and lifts it if it's down. A squeeze does the same to the
-// pen's side button. A tool that's up can be withdrawn from the picture.
-type Step = tap(Tool) | slide(Tool) | squeeze | withdraw(Tool)
+// pen's side button. A tool that's up can be withdrawn from the window.
+type Step = tap(Tool) | slide(Tool) | squeeze | withdraw(Tool) | pause_and_resume
 
-// What a tool is for is settled as it comes down.
-type Job = lead | flap
+// What a tool is for is settled as it comes down. One that's down through a pause is idle.
+type Job = lead | flap | idle
 
 const laptop = Camera(1280, 800, 1.0)
 
@@ -71,6 +71,13 @@ test "through any gestures, each finger or pen keeps the job that it came down t
       :slide(tool) => (tool, -1)
       :squeeze => (Tool.pen, 2)
       :withdraw(tool) => (tool, -1)
+      :pause_and_resume => {
+        pointers.let_go(camera)
+        for held in jobs.keys() { jobs[held] = :idle }
+        if aimer is some((held, _)) and held != :mouse and jobs.has(held) { aimer = none }
+        expect (pointers.aim(camera), pointers.leader, pointers.is_flapping()) == (aim, none, false)
+        continue
+      }
     }
 
     // A browser reports a pointer's first press and its last release, and the rest as moves.
