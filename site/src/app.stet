@@ -18,7 +18,12 @@ fn press_key(event: KeyEvent) {
 }
 
 view Page() {
-  <main on.keydown={press_key(event)} on.keyup={input.release_key(event)}>
+  <main
+    on.keydown={press_key(event)}
+    on.keyup={input.release_key(event)}
+    on.pointermove={input.track_pointer(event)}
+    on.pointerleave={input.lose_track(event)}
+  >
     <Stage/>
     match game.screen {
       :menu => <Menu/>

@@ -67,7 +67,7 @@ fn play(take day: Day) {
 }
 
 fn begin(take first: Day, next: Screen) {
-  input.let_go()
+  input.begin_day()
   viewpoint.go_to_left_end()
   @today = first
   @snail_bubbles = Bubbles(@today)
@@ -90,7 +90,9 @@ pub fn pause() {
 }
 
 pub fn resume() {
-  if @screen == :paused { @screen = :playing }
+  if @screen != :paused { return }
+  @screen = :playing
+  input.resume()
 }
 
 // A player who has gone to another window can't see a warning, so the day waits for them.

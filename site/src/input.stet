@@ -1,4 +1,5 @@
 // What the player's hands are doing.
+import browser
 import ./art/camera { Camera }
 import ./pointers { Pointers }
 import ./rules/day { Controls, Day }
@@ -64,9 +65,28 @@ pub fn press_pointer(event: PointerEvent) { @pointing.press(event, viewpoint.in_
 pub fn move_pointer(event: PointerEvent) { @pointing.move(event, viewpoint.in_play) }
 pub fn release_pointer(event: PointerEvent) { @pointing.release(event, viewpoint.in_play) }
 pub fn lose_pointer(event: PointerEvent) { @pointing.leave(event, viewpoint.in_play) }
+pub fn track_pointer(event: PointerEvent) { @pointing.track(event) }
+pub fn lose_track(event: PointerEvent) { @pointing.lose_track(event) }
 
 // A key or a button that's let go while the game isn't listening is never reported.
 pub fn let_go() {
   @held_keys = Set<Text>()
   @pointing.let_go(viewpoint.in_play)
+}
+
+pub fn begin_day() {
+  let_go()
+  @pointing.begin_day()
+}
+
+// The browser reports nothing of a mouse that's still, so this looks at what's under it.
+pub action resume() {
+  restart if running
+
+  await next_draw()
+  hoverer = @pointing.hoverer else return
+  under = document.element_from_point(hoverer.at.x, hoverer.at.y) else return
+  if under.id != "stage" { return }
+  box = under.get_bounding_client_rect()
+  @pointing.resume(box.width, box.height, viewpoint.in_play)
 }

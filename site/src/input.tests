@@ -124,7 +124,7 @@ test "a finger that's put back leads again, while the second goes on flapping" {
 
 // A flag that's at rest hangs from 56 above the water, give or take 2, and a flapping one dips well
 // below that. This watches the top of its red cloth for a second and a half.
-fn is_flapping_at(tab: BrowserTab, x: F64, y: F64) -> Bool {
+pub fn is_flapping_at(tab: BrowserTab, x: F64, y: F64) -> Bool {
   tops = List.filled_by(6, _ => {
     wait(250ms)
     List.filled_by(40, step => 64.0 - F64(step)).first_where(height => {

@@ -1,5 +1,8 @@
 import test_tabs { BrowserTab, css, role, wait }
-import ./playing { canvas, flag_is_over, hold, keeper_is_at, open_game, open_menu, reading }
+import ./input { is_flapping_at }
+import ./playing {
+  canvas, flag_is_over, hold, keeper_is_at, open_game, open_menu, point_at, reading,
+}
 
 with test_tabs
 
@@ -107,4 +110,59 @@ test "an aim that a finger left is still there after a pause" {
   tab.tap("Carry on")
   hold(tab, "d", 1s)
   expect flag_is_over(tab, "the pond")
+}
+
+test "a finger that's down when a pause begins counts as lifted" {
+  tab = open_game(has_touch: true)
+  tab.finger_down(canvas, 400.0, 640.0)
+  tab.press("p")
+  tab.press("p")
+  tab.finger_move(canvas, 600.0, 660.0)
+  hold(tab, "d", 1s)
+  expect flag_is_over(tab, "the pond") and keeper_is_at(tab, 680.0, 580.0)
+}
+
+test "a mouse that clicks Carry on aims at what was behind the button" {
+  tab = open_game()
+  tab.point_at(canvas, 600.0, 660.0)
+  wait(1s)
+  expect flag_is_over(tab, "Long Terrace")
+  tab.click("Pause")
+  tab.click("Carry on")
+  wait(1s)
+  expect flag_is_over(tab, "the pond")
+}
+
+test "a mouse that's over the bar's buttons isn't over the picture, before a pause or after it" {
+  tab = open_game()
+  tab.point_at(canvas, 400.0, 640.0)
+  tab.click("Pause")
+  tab.press("p")
+  hold(tab, "d", 1s)
+  expect flag_is_over(tab, "the pond")
+}
+
+test "a new day opens with no aim, and the mouse takes it up after a pause" {
+  tab = open_game()
+  tab.press("p")
+  point_in_pause(tab, 300.0, 640.0)
+  tab.press_in("Start over", "enter")
+  hold(tab, "d", 1s)
+  expect flag_is_over(tab, "Long Terrace")
+  tab.press("p")
+  tab.press("p")
+  wait(1s)
+  expect flag_is_over(tab, "the pond")
+}
+
+test "a pause ends the flapping, and keeps the aim, of a mouse whose button is held" {
+  tab = open_game()
+  point_at(tab, 400.0, 660.0)
+  tab.pointer_down()
+  wait(1s)
+  expect is_flapping_at(tab, 400.0, 660.0)
+  tab.press("p")
+  tab.press("p")
+  hold(tab, "down", 1s)
+  expect not is_flapping_at(tab, 400.0, 660.0)
 }

@@ -10,8 +10,13 @@ const side_button = 2
 // Once the pointer has gone, what's kept is the place on the hillside where it left off.
 type Target = under(id: Int, point: Vector) | left_at(place: Vector)
 
+// The mouse or a hovering pen, and where it is in the window.
+pub data Hoverer { id: Int, at: Vector }
+
 pub type Pointers {
   target: Target? = none,
+  // What takes up the aim after a pause. There's none if a finger has aimed since it last moved.
+  pub readonly hoverer: Hoverer? = none,
   is_button_down: Bool = false,
   // A finger is the leader or a flapper from when it comes down until it lifts.
   pub readonly leader: Int? = none,
@@ -95,7 +100,45 @@ pub fn Pointers.let_go(edit self, camera: Camera) {
   // The aim stays at its place on the hillside, however the view moves.
   claim every later: Camera { identical(@aim(later), old @aim(camera)) }
 
-  self = Pointers()
+  self = Pointers { target: @aim(camera).map(place => Target.left_at(place)), hoverer: @hoverer }
+}
+
+pub fn Pointers.begin_day(edit self) {
+  claim @leader is none and not @is_flapping() and every camera: Camera { @aim(camera) is none }
+
+  self = Pointers { hoverer: @hoverer }
+}
+
+// Notes a move anywhere in the window, even over the bar or a dialog.
+pub fn Pointers.track(edit self, event: PointerEvent) {
+  claim identical(self, Pointers { ..old self, hoverer: @hoverer })
+  claim if is_mouse(event) { identical(@hoverer, some(hoverer_of(event))) }
+  claim if event.touch and not event.pen { identical(self, old self) }
+
+  if @is_hovering(event) and not is_change_of_tip(event) { @hoverer = hoverer_of(event) }
+}
+
+pub fn Pointers.lose_track(edit self, event: PointerEvent) {
+  if @hoverer?.id == event.id { @hoverer = none }
+}
+
+// Goes on after a pause, with the hoverer over a picture of this size, which fills the window.
+pub fn Pointers.resume(edit self, width: F64, height: F64, camera: Camera) {
+  claim match old @hoverer {
+    some(hoverer) => @follows(hoverer.as_event(width, height), camera)
+    none => identical(self, old self)
+  }
+
+  hoverer = @hoverer else return
+  @target = :under(hoverer.id, point_of(hoverer.as_event(width, height), camera))
+}
+
+fn hoverer_of(event: PointerEvent) -> Hoverer {
+  Hoverer { id: event.id, at: Vector { x: event.client_x, y: event.client_y } }
+}
+
+fn Hoverer.as_event(self, width: F64, height: F64) -> PointerEvent {
+  PointerEvent { id: @id, x: @at.x, y: @at.y, width, height }
 }
 
 // Whether the aim is this pointer's, and is whatever is under it however the view moves.
@@ -117,11 +160,16 @@ spec fn Pointers.may_have_aimed(self, event: PointerEvent) -> Bool {
 }
 
 fn Pointers.point(edit self, event: PointerEvent, camera: Camera) {
-  // A pen that was held down through a pause is no longer a flapper, but it still has pressure.
-  is_hovering = event.pen and event.pressure == 0.0 and not @flappers.has(event.id)
-  if is_mouse(event) or @leader == event.id or (is_hovering and @leader is none) {
-    @target = :under(event.id, point_of(event, camera))
-  }
+  if @leader != event.id and not @is_hovering(event) { return }
+  @target = :under(event.id, point_of(event, camera))
+  @hoverer = if @leader == event.id { none } else { hoverer_of(event) }
+}
+
+// Whether this is the mouse, or a pen that may aim from the air. A pen that was held down through a
+// pause is no longer a flapper, but it still has pressure.
+fn Pointers.is_hovering(self, event: PointerEvent) -> Bool {
+  is_mouse(event)
+    or (event.pen and event.pressure == 0.0 and not @flappers.has(event.id) and @leader is none)
 }
 
 // The canvas is stretched over its element, which may not be quite the window's size.

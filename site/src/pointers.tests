@@ -24,6 +24,8 @@ fn event_of(tool: Tool, button: Int, is_down: Bool, point: Vector, camera: Camer
   PointerEvent {
     x: point.x,
     y: point.y,
+    client_x: point.x,
+    client_y: point.y,
     width: camera.width,
     height: camera.height,
     id: tool.id,
@@ -60,7 +62,7 @@ test "through any gestures, each finger or pen keeps the job that it came down t
   steps: List<Step>,
 ) {
   var pointers = Pointers(), jobs = Map<Tool, Job>(), aim: Vector? = none, is_squeezed = false
-  var aimer: (Tool, Vector)? = none
+  var aimer: (Tool, Vector)? = none, in_the_air: (Tool, Vector)? = none
   for number, step in steps {
     camera = Camera(390, 844, 3.0).in_play(F64(number * 37 % 640))
     point = Vector { x: F64(number), y: 500.0 }
@@ -73,8 +75,10 @@ test "through any gestures, each finger or pen keeps the job that it came down t
       :withdraw(tool) => (tool, -1)
       :pause_and_resume => {
         pointers.let_go(camera)
+        pointers.resume(camera.width, camera.height, camera)
         for held in jobs.keys() { jobs[held] = :idle }
-        if aimer is some((held, _)) and held != :mouse and jobs.has(held) { aimer = none }
+        aimer = in_the_air
+        if aimer is some((_, held_at)) { aim = camera.place_at(held_at) }
         expect (pointers.aim(camera), pointers.leader, pointers.is_flapping()) == (aim, none, false)
         continue
       }
@@ -93,16 +97,24 @@ test "through any gestures, each finger or pen keeps the job that it came down t
     match (was_pressed, is_pressed) {
       (false, true) => pointers.press(event, camera)
       (true, false) => pointers.release(event, camera)
-      (false, false) if is_leaving => pointers.leave(event, camera)
-      else => pointers.move(event, camera)
+      (false, false) if is_leaving => {
+        pointers.leave(event, camera)
+        pointers.lose_track(event)
+      }
+      else => {
+        pointers.move(event, camera)
+        pointers.track(event)
+      }
     }
 
     is_lifting = (was_pressed and not is_pressed) or (step is :tap(_) and not jobs.has(tool))
     is_free_pen = tool == :pen and not jobs.has(tool) and not is_led
     if is_leaving or (is_lifting and step is :tap(_) and tool != :mouse) {
       if aimer?.0 == tool { aimer = none }
+      if is_leaving and in_the_air?.0 == tool { in_the_air = none }
     } else if not is_lifting and (tool == :mouse or jobs.get(tool) == :lead or is_free_pen) {
       aimer = (tool, point)
+      in_the_air = if jobs.get(tool) == :lead { none } else { aimer }
       aim = camera.place_at(point)
     }
 
