@@ -161,8 +161,8 @@ class Page {
         .find(it => (it.ariaLabel ?? it.textContent.trim()) === label)
       button.scrollIntoView({ block: "nearest", inline: "nearest" })
       const box = button.getBoundingClientRect()
-      const { offsetLeft, offsetTop } = visualViewport
-      return [box.x + box.width / 2 - offsetLeft, box.y + box.height / 2 - offsetTop]
+      const { offsetLeft: left, offsetTop: top, scale } = visualViewport
+      return [box.x + box.width / 2 - left, box.y + box.height / 2 - top].map(at => at * scale)
     }, label)
 
     await this.settle()
@@ -171,24 +171,39 @@ class Page {
       await this.touch("touchEnd")
     } else {
       await this.pointAt(x, y)
-      for (const type of ["mousePressed", "mouseReleased"]) {
-        await this.send("Input.dispatchMouseEvent", { type, x, y, button: "left", clickCount: 1 })
-      }
+      await this.mouse("mousePressed", x, y, { button: "left", clickCount: 1 })
+      await this.mouse("mouseReleased", x, y, { button: "left", clickCount: 1 })
     }
-
-    await this.settle()
   }
 
-  async pointAt(x, y) {
-    await this.send("Input.dispatchMouseEvent", { type: "mouseMoved", x, y })
+  pointAt(x, y) { return this.mouse("mouseMoved", x, y) }
+
+  // These two take points of the screen, which DevTools would otherwise zoom with the page.
+  async mouse(type, x, y, details = {}) {
+    const zoom = await this.zoom()
+    await this.send("Input.dispatchMouseEvent", { type, x: x / zoom, y: y / zoom, ...details })
     await this.settle()
   }
 
   async touch(type, ...points) {
-    const touchPoints = points.map(([x, y], id) => ({ x, y, id }))
+    const zoom = await this.zoom()
+    const touchPoints = points.map(([x, y], id) => ({ x: x / zoom, y: y / zoom, id }))
     await this.send("Input.dispatchTouchEvent", { type, touchPoints })
     await this.settle()
   }
+
+  // Moves two fingers about a point of the screen, from one distance apart to another.
+  async pinch([x, y], from, to) {
+    const fingers = gap => [[x - gap / 2, y], [x + gap / 2, y]]
+    await this.touch("touchStart", ...fingers(from))
+    for (let step = 1; step <= 8; step++) {
+      await this.touch("touchMove", ...fingers(from + (to - from) * step / 8))
+    }
+
+    await this.touch("touchEnd")
+  }
+
+  zoom() { return this.run(() => visualViewport.scale) }
 
   // `code` is the key's place on the keyboard, and `key` is what it types.
   async press(code, key, seconds = 0) {
