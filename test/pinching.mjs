@@ -38,8 +38,83 @@ async function expectWaitUntilPinchedBack(page, stopped, twoSecondsOn) {
   assert.ok(!await showsAdvice(page))
 }
 
-await test("a season that's begun on a pinched menu waits", phone, async page => {
-  await pinchIn(page)
+async function finishDay(page, start) {
+  await page.choose(start)
+  await page.choose("Call home")
+  await page.play(3)
+}
+
+async function pauseAfterThreeSeconds(page) {
+  await page.choose("Open the gate")
+  await page.play(3)
+  await page.choose("Pause")
+}
+
+async function askToReplaceSeason(page) {
+  await finishDay(page, "New season")
+  await page.choose("Menu")
   await page.choose("New season")
-  await expectWaitUntilPinchedBack(page, "1:30", "1:28")
+}
+
+// Each button that starts or resumes a day, how to get to it, and the clock that it leads to.
+for (const [button, getThere, stopped, twoSecondsOn] of [
+  ["New season", () => {}, "1:30", "1:28"],
+  ["Open the gate", () => {}, "1:30", "1:28"],
+  ["Replace it", askToReplaceSeason, "1:30", "1:28"],
+  ["Next day", page => finishDay(page, "New season"), "1:21", "1:19"],
+  ["Play again", page => finishDay(page, "Open the gate"), "1:30", "1:28"],
+  ["Next hillside", page => finishDay(page, "Open the gate"), "2:00", "1:58"],
+  ["Carry on", pauseAfterThreeSeconds, "1:27", "1:25"],
+  ["Start over", pauseAfterThreeSeconds, "1:30", "1:28"],
+]) {
+  await test(`after a pinch and "${button}", the day waits`, phone, async page => {
+    await getThere(page)
+    await pinchIn(page)
+    await page.choose(button)
+    await expectWaitUntilPinchedBack(page, stopped, twoSecondsOn)
+  })
+}
+
+await test("a day that's resumed by a key waits too", phone, async page => {
+  await pauseAfterThreeSeconds(page)
+  await pinchIn(page)
+  await page.press("KeyP", "p")
+  await expectWaitUntilPinchedBack(page, "1:27", "1:25")
+})
+
+// A trackpad can zoom in mid-day, whatever the page says about touch.
+await test("at any zoom, and wherever it's dragged, the words are in sight", phone, async page => {
+  await page.choose("Open the gate")
+  for (const [width, height] of [[390, 844], [844, 390]]) {
+    await page.resize(width, height)
+    for (const pageScaleFactor of [1.02, 1.5, 3, 5]) {
+      await page.send("Emulation.setPageScaleFactor", { pageScaleFactor })
+      for (const corner of [[10, 130], [380, 380]]) {
+        await page.touch("touchStart", [195, 250])
+        await page.touch("touchMove", corner)
+        await page.touch("touchEnd")
+        await page.play(1)
+        assert.equal(await page.clock(), "1:30")
+        assert.ok(await showsAdvice(page), `at ${pageScaleFactor} times, ${width} wide`)
+      }
+    }
+  }
+})
+
+await test("the fingers that pinch back don't aim the flag", phone, async page => {
+  await pinchIn(page)
+  await page.choose("Open the gate")
+  await pinchBack(page)
+  await page.press("KeyD", "d", 1)
+  assert.equal(await page.flagIsOver(), "Long Terrace")
+})
+
+await test("with no pinch in force, two fingers on the hillside play", phone, async page => {
+  await pinchIn(page)
+  await page.choose("Open the gate")
+  await pinchBack(page)
+  await page.pinch([300, 480], 20, 160)
+  await page.play(2)
+  assert.deepEqual([await page.zoom(), await page.clock()], [1, "1:28"])
+  assert.equal(await page.flagIsOver(), "Banana Terrace")
 })
