@@ -32,6 +32,10 @@ main:focus, #stage:focus {
   touch-action: none;
 }
 
+#stage.pinched {
+  touch-action: auto;
+}
+
 .paper {
   border-radius: 16px;
   background: var(--paper);

@@ -1,7 +1,7 @@
 #!/usr/bin/env node
 // A pinch that's still in force when a day starts or resumes.
 import assert from "node:assert/strict"
-import { phone, test } from "./support/page.mjs"
+import { laptop, phone, test } from "./support/page.mjs"
 
 const middle = [195, 420]
 
@@ -117,4 +117,17 @@ await test("with no pinch in force, two fingers on the hillside play", phone, as
   await page.play(2)
   assert.deepEqual([await page.zoom(), await page.clock()], [1, "1:28"])
   assert.equal(await page.flagIsOver(), "Banana Terrace")
+})
+
+await test("a mouse aims at what's under it once a pinch is undone", laptop, async page => {
+  await pauseAfterThreeSeconds(page)
+  await page.send("Emulation.setPageScaleFactor", { pageScaleFactor: 2 })
+  await page.settle()
+  await page.pointAt(660, 660)
+  await page.press("KeyP", "p")
+  assert.ok(await showsAdvice(page))
+  await page.send("Emulation.setPageScaleFactor", { pageScaleFactor: 1 })
+  await page.settle()
+  await page.play(1)
+  assert.equal(await page.flagIsOver(), "Long Terrace")
 })

@@ -9,6 +9,7 @@ import ./menu { Menu }
 import ./pause { Pause }
 import ./report { Report }
 import ./stage { Stage }
+import ./waiting { Waiting }
 
 fn press_key(event: KeyEvent) {
   commands.disarm_held_key(event)
@@ -31,6 +32,7 @@ view Page() {
       :report => <Report day={game.today}/>
       :evening | :harvest => <Evening hill={game.today.hill}/>
     }
+    if game.screen == :playing and not game.can_be_seen { <Waiting/> }
     if game.screen == :paused { <Pause/> }
     <dialog.ConfirmDialog/>
   </main>

@@ -40,6 +40,9 @@ pub var was_day_refused = false
 
 var prefers_stillness = Window.matches_media("(prefers-reduced-motion: reduce)")
 
+// A day that's being played waits for as long as a warning could go unseen.
+pub live can_be_seen = viewpoint.pinch is none
+
 pub fn show_menu(hill: Hill) { begin(old_hand.day_under_way(hill), :menu) }
 
 pub fn start(hill: Hill) { play(Day(hill)) }
@@ -104,7 +107,7 @@ task pause_when_away {
 }
 
 task run_the_day {
-  run while @screen == :playing or (@screen == :menu and not @prefers_stillness)
+  run while (@screen == :playing and @can_be_seen) or (@screen == :menu and not @prefers_stillness)
 
   var clock = Ticker(), last_frame = await Window.next_frame()
   loop {

@@ -36,6 +36,7 @@ pub view Stage() {
 
   <canvas
     id="stage"
+    class.pinched={viewpoint.pinch is not none}
     width={@lens.pixel_width()}
     height={@lens.pixel_height()}
     tabindex="-1"

@@ -2,6 +2,7 @@
 import browser
 import ./art/camera { Camera, bend, slide_after }
 import ./rules/flag { Flag }
+import ./rules/vector { Vector }
 
 pub var whole = window_camera()
 
@@ -9,6 +10,12 @@ pub var whole = window_camera()
 var slide = 0.0
 
 pub live in_play = @whole.in_play(@slide)
+
+// A pinch enlarges the window `zoom` times, and this `corner` of it is at the screen's top left.
+pub data Pinch { corner: Vector, zoom: F64 }
+
+// There's none while the whole window is on the screen.
+pub var pinch = pinch_in_force()
 
 fn window_camera() -> Camera {
   (width, height) = Window.size()
@@ -19,6 +26,25 @@ task follow_window {
   loop {
     await Window.wait_for(["resize"])
     @whole = window_camera()
+  }
+}
+
+// The browser's own scale won't do, since a phone that shows a desktop's layout starts below 1.
+fn pinch_in_force() -> Pinch? {
+  shown = try window.visual_viewport
+
+  // This is rounded to a whole pixel, and the width that's shown isn't.
+  width = F64(document.document_element.client_width)
+  if shown.width > width - 1.0 { return none }
+  Pinch { corner: Vector { x: shown.offset_left, y: shown.offset_top }, zoom: width / shown.width }
+}
+
+task follow_pinch {
+  shown = window.visual_viewport else return
+  shown.on_scroll(_ => @pinch = pinch_in_force())
+  loop {
+    @pinch = pinch_in_force()
+    _ = await shown.next_resize()
   }
 }
 
