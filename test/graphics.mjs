@@ -2,7 +2,7 @@
 // The browser's graphics are reset, as when a driver restarts.
 import assert from "node:assert/strict"
 import { createHash } from "node:crypto"
-import { laptop, test } from "./support/page.mjs"
+import { laptop, phone, test } from "./support/page.mjs"
 
 // Only a canvas that's on the GPU can be lost, so this gives Chromium one that's made of software.
 const flags = [
@@ -22,14 +22,17 @@ async function pictures(page) {
 // `meanwhile` runs in the page, as soon as the graphics have gone.
 async function resetGraphics(page, meanwhile = () => {}) {
   await page.run(`() => {
-    const next = (canvas, name) => new Promise(resolve => canvas.addEventListener(name, resolve))
-    const restored = [...document.querySelectorAll("canvas")].map(it => next(it, "contextrestored"))
-    const result = next(document.querySelector("#stage"), "contextlost").then(${meanwhile})
-    window.reset = Promise.all([result, ...restored])
+    const stage = document.querySelector("#stage")
+    const lost = new Promise(resolve => stage.addEventListener("contextlost", resolve))
+    window.meanwhile = lost.then(${meanwhile})
   }`)
 
   await page.browser.send("Browser.crashGpuProcess")
-  const result = await page.run(async () => (await reset)[0])
+  const result = await page.run(() => meanwhile)
+  await page.until(() => {
+    return [...document.querySelectorAll("canvas")].every(it => !it.getContext("2d").isContextLost())
+  })
+
   await page.settle()
   return result
 }
@@ -44,4 +47,60 @@ await test("a reset leaves a paused day as it was", { ...laptop, flags }, async 
   await page.choose("New season")
   await page.choose("Pause")
   await expectSamePicturesAfterReset(page)
+})
+
+async function finishDay(page, start) {
+  await page.choose(start)
+  await page.choose("Call home")
+  await page.play(2)
+}
+
+await test("a reset leaves every other screen as it was", { ...phone, flags }, async page => {
+  await expectSamePicturesAfterReset(page)
+  await finishDay(page, "Open the gate")
+  await expectSamePicturesAfterReset(page)
+  await page.choose("Menu")
+  await finishDay(page, "New season")
+  await expectSamePicturesAfterReset(page)
+  for (let day = 2; day <= 5; day++) await finishDay(page, "Next day")
+  await page.choose("See the harvest")
+  await expectSamePicturesAfterReset(page)
+})
+
+await test("a day waits out a reset, and then looks as it would have", { ...phone, flags }, async page => {
+  await page.choose("Open the gate")
+  await page.play(2)
+  const undisturbed = await pictures(page)
+  await page.choose("Pause")
+  await page.choose("Start over")
+  await page.play(0.75)
+
+  const [framesMissed, clock] = await resetGraphics(page, async () => {
+    const pen = document.querySelector("#stage").getContext("2d")
+    let frames = 0
+    for (; pen.isContextLost() && frames < 8; frames++) await giveFrame(250)
+    return [frames, document.querySelector("#clock dd").textContent]
+  })
+
+  assert.ok(framesMissed > 0)
+  assert.equal(clock, "1:30")
+  await page.play(1.25)
+  assert.deepEqual(await pictures(page), undisturbed)
+})
+
+await test("pictures that are first asked for during a reset come out", { ...phone, flags }, async page => {
+  await page.choose("Open the gate")
+  await page.choose("Pause")
+  const undisturbed = await pictures(page)
+  await page.choose("Carry on")
+  await resetGraphics(page, () => document.querySelector("[aria-label=Pause]").click())
+  assert.deepEqual(await pictures(page), undisturbed)
+
+  // The menu has the whole hillside, and so a new backdrop.
+  await page.choose("Menu")
+  const menu = await pictures(page)
+  await page.choose("Open the gate")
+  await page.choose("Pause")
+  await resetGraphics(page, () => document.querySelector("dialog .ghost").click())
+  assert.deepEqual(await pictures(page), menu)
 })
