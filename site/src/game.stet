@@ -13,6 +13,7 @@ import ./rules/tally { score_of }
 import ./rules/ticker { Ticker }
 import ./seasons
 import ./sounds
+import ./stage
 import ./viewpoint
 
 // A single day ends in its report, and a season's day in an evening.
@@ -41,7 +42,7 @@ pub var was_day_refused = false
 var prefers_stillness = Window.matches_media("(prefers-reduced-motion: reduce)")
 
 // A day that's being played waits for as long as a warning could go unseen.
-pub live can_be_seen = viewpoint.pinch is none
+pub live can_be_seen = viewpoint.pinch is none and stage.can_be_painted
 
 pub fn show_menu(hill: Hill) { begin(old_hand.day_under_way(hill), :menu) }
 

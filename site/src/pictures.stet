@@ -5,13 +5,21 @@ import ./rules/crop { Crop }
 import ./rules/duck { Temper }
 import ./rules/hillside { Plot }
 
+// A canvas comes back blank from a reset of the browser's graphics.
+fn keep_painted(canvas: HTMLCanvasElement, paint: fn()) {
+  loop {
+    paint()
+    _ = await canvas.next_contextrestored()
+  }
+}
+
 pub view TerracePicture(terrace: Plot, crop: Crop, label: Str) {
   <canvas
     width={snapshots.terrace_width}
     height={snapshots.terrace_height}
     role="img"
     aria-label={label}
-    on.mount={snapshots.paint_terrace(element, terrace, crop)}
+    on.mount={await keep_painted(element, () => snapshots.paint_terrace(element, terrace, crop))}
   ></canvas>
 }
 
@@ -21,7 +29,7 @@ pub view DuckPicture(temper: Temper) {
     width="108"
     height="108"
     aria-hidden="true"
-    on.mount={snapshots.paint_duck(element, temper)}
+    on.mount={await keep_painted(element, () => snapshots.paint_duck(element, temper))}
   ></canvas>
 }
 
@@ -32,7 +40,7 @@ pub view WeedPicture() {
     height="108"
     role="img"
     aria-label="A weed"
-    on.mount={snapshots.paint_weed(element)}
+    on.mount={await keep_painted(element, () => snapshots.paint_weed(element))}
   ></canvas>
 }
 
@@ -43,7 +51,7 @@ pub view SnailPicture() {
     height="108"
     role="img"
     aria-label="A snail"
-    on.mount={snapshots.paint_snail(element)}
+    on.mount={await keep_painted(element, () => snapshots.paint_snail(element))}
   ></canvas>
 }
 

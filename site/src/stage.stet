@@ -5,11 +5,26 @@ import ./game
 import ./input
 import ./viewpoint
 
+// A reset of the browser's graphics takes each canvas away, and later gives it back blank.
+var is_canvas_lost = false
+var is_backdrop_lost = false
+var restorations = 0
+
+pub live can_be_painted = not @is_canvas_lost and not @is_backdrop_lost
+
 live lens = if game.screen is :playing | :paused { viewpoint.in_play } else { viewpoint.whole }
 
 live whereabouts = match game.today.hillside.plot_at(game.today.flag.at) {
   some(plot) => "The flag is over {plot.name}."
   none => "The flag is over dry land."
+}
+
+fn watch_for_resets(canvas: HTMLCanvasElement) {
+  canvas.on_contextlost(_ => @is_canvas_lost = true)
+  canvas.on_contextrestored(_ => {
+    @is_canvas_lost = false
+    @restorations += 1
+  })
 }
 
 pub view Stage() {
@@ -18,12 +33,15 @@ pub view Stage() {
 
   task paint_frames {
     // One backdrop does for wherever the view slides.
-    restart on viewpoint.whole, @is_close, @hill
+    restart on viewpoint.whole, @is_close, @hill, @restorations
 
     await next_draw()
     canvas = document.element("canvas#stage")
     pen = canvas.get_context("2d") else return
     backdrop = scene.backdrop_for(@lens, game.today.hillside)
+    @is_backdrop_lost = false
+    backdrop.on_contextlost(_ => @is_backdrop_lost = true)
+    backdrop.on_contextrestored(_ => @restorations += 1)
     loop {
       aim = if game.screen == :playing { input.aim } else { none }
       scene.paint(pen, @lens, backdrop, game.today, game.snail_bubbles, aim)
@@ -42,6 +60,7 @@ pub view Stage() {
     tabindex="-1"
     role="img"
     aria-label="The rice terraces. {@whereabouts}"
+    on.mount={watch_for_resets(element)}
     on.pointerdown={input.press_pointer(event)}
     on.pointermove={input.move_pointer(event)}
     on.pointerup={input.release_pointer(event)}

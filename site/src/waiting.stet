@@ -1,8 +1,9 @@
 // Says why a day is waiting, in the middle of whatever part of the window is on the screen.
-import ./viewpoint
+import ./rules/vector { Vector }
+import ./viewpoint { Pinch }
 
 pub view Waiting() {
-  pinch = viewpoint.pinch else return
+  pinch = viewpoint.pinch else Pinch { corner: Vector {}, zoom: 1.0 }
 
   <div
     class="waiting"
@@ -10,6 +11,12 @@ pub view Waiting() {
     style.top="{pinch.corner.y}px"
     style.scale="{1.0 / pinch.zoom}"
   >
-    <p class="paper" role="alert">"The day is waiting. Pinch back to see the whole window."</p>
+    <p class="paper" role="alert">
+      if viewpoint.pinch is none {
+        "The day is waiting for the browser’s graphics to come back."
+      } else {
+        "The day is waiting. Pinch back to see the whole window."
+      }
+    </p>
   </div>
 }
