@@ -7,7 +7,7 @@ import ./rules/crop { Crop }
 import ./rules/rice { Patch }
 import ./rules/season { after_weeding, tomorrow, with_crop, with_two_out }
 import ./playing {
-  color_over, reading, open_evening, call_home_at_once, open_menu, reopen, title_shown,
+  color_over, reading, open_evening, call_home_at_once, open_menu, reopen, store, title_shown,
 }
 
 with test_tabs
@@ -102,4 +102,17 @@ test "two ducks that are out at dark stop the hatching, and start the next day w
   dawn = tomorrow(season).crop
   ringed = season.crop.rice.find_where(rice => rice.patch.is_warning()) else panic("no ring")
   expect read_ring(tab, dawn.rice[ringed], dawn) == 0
+}
+
+test "when another tab replaces the season, the evening's pictures change with its figures" {
+  (idle, weeded) = (after_weeding(none, [27, 17, 22, 36]), after_weeding(none, [0, 5, 6, 16]))
+  tab = open_evening(idle)
+  for season in [weeded, idle] {
+    store(tab, season)
+    for terrace in season.hill.hillside().terraces() {
+      weeds = crop_in(terrace, season.crop)
+      expect colors_in(tab, terrace, "after", flowers_of(weeds)).count(is_purple)
+        == weeds_left(terrace, season.crop)
+    }
+  }
 }
