@@ -14,12 +14,23 @@ fn keep_painted(canvas: HTMLCanvasElement, paint: fn()) {
 }
 
 pub view TerracePicture(terrace: Plot, crop: Crop, label: Str) {
+  var mounted: HTMLCanvasElement? = none
+
+  task paint {
+    run while @mounted is some(canvas)
+
+    // Another tab can change the crop while this is showing.
+    restart on crop
+
+    await keep_painted(canvas, () => snapshots.paint_terrace(canvas, terrace, crop))
+  }
+
   <canvas
     width={snapshots.terrace_width}
     height={snapshots.terrace_height}
     role="img"
     aria-label={label}
-    on.mount={await keep_painted(element, () => snapshots.paint_terrace(element, terrace, crop))}
+    on.mount={@mounted = element}
   ></canvas>
 }
 
