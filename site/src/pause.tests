@@ -166,3 +166,15 @@ test "a pause ends the flapping, and keeps the aim, of a mouse whose button is h
   hold(tab, "down", 1s)
   expect not is_flapping_at(tab, 400.0, 660.0)
 }
+
+test "if the window changes during a pause, a still mouse aims at what's under it afterward" {
+  tab = open_game()
+  tab.point_at(canvas, 280.0, 480.0)
+  wait(1s)
+  expect flag_is_over(tab, "dry land")
+  tab.press("p")
+  tab.resize(390, 844)
+  tab.press("p")
+  wait(1s)
+  expect flag_is_over(tab, "Banana Terrace")
+}
