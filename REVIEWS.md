@@ -1,5 +1,7 @@
 # Reviews
 
+Bugs 1 to 6 below have all been fixed.
+
 ## 2027-01-09, of a39ce38
 
 I played the built page in headless Chromium, with a mouse, keys and an emulated touch screen. I found four bugs, and none of them breaks SPEC.md's three rules. I had no real phone, pen or other browser.
