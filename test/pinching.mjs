@@ -131,3 +131,23 @@ await test("a mouse aims at what's under it once a pinch is undone", laptop, asy
   await page.play(1)
   assert.equal(await page.flagIsOver(), "Long Terrace")
 })
+
+await test("a pinch holds up only a day that's being played", phone, async page => {
+  const words = "The day is waiting. Pinch back to see the whole window."
+  const picture = () => page.run(() => document.querySelector("#stage").toDataURL())
+  await page.pinch(middle, 120, 300)
+  assert.ok(await page.zoom() >= 2, "the pinch didn't zoom in")
+  const behindTheMenu = await picture()
+  await page.play(1)
+  assert.ok(await picture() !== behindTheMenu, "the day behind the menu stood still")
+  assert.equal(await page.text(".waiting"), undefined)
+
+  await page.choose("Open the gate")
+  assert.equal(await page.text(".waiting"), words)
+  await page.press("KeyP", "p")
+  assert.deepEqual([await page.isPaused(), await page.text(".waiting")], [true, undefined])
+  await page.press("KeyP", "p")
+  assert.equal(await page.text(".waiting"), words)
+  await page.play(2)
+  assert.equal(await page.clock(), "1:30")
+})

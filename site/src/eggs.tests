@@ -1,7 +1,8 @@
 import test_tabs { BrowserTab, css, wait }
 import ./art/board { read_board }
+import ./harvest_report { idle_through_a_day }
 import ./playing { call_home_at_once, open_evening, reading, reopen }
-import ./rules/season { after_catching }
+import ./rules/season { after_catching, with_two_out }
 
 with test_tabs
 
@@ -59,4 +60,24 @@ test "two eggs on each of four evenings make 32 ducks, who all go out and are al
   names = tab.texts(css("#home b"))
   expect names.size == 32 and Set.of(names).size == 32
   expect eggs_shown(tab) == "2 eggs" and tab.is_disabled("Hatch an egg")
+}
+
+// What the eggs' note says after its first sentence, which counts the snails.
+fn end_of_note(tab: BrowserTab) -> Text {
+  tab.texts(css("#eggs small")).join("|").cut_text("earn an egg. ").1 else panic("another note")
+}
+
+test "the note says whether an egg can be hatched, and if not, why" {
+  set_time_limit(2m)
+  tab = open_evening(after_catching(none, 60))
+  expect end_of_note(tab) == "You may hatch up to 2 an evening, and the rest keep."
+  for _ in 0..2 { tab.click("Hatch an egg") }
+  expect eggs_shown(tab) == "1 egg" and end_of_note(tab) == "Only 2 can hatch in an evening."
+  for _ in 0..4 { idle_through_a_day(tab) }
+  expect end_of_note(tab) == "The season is over, so no more can hatch."
+}
+
+test "the note says so if there's no egg, or if a duck is still out" {
+  expect end_of_note(open_evening(after_catching(none, 0))) == "There’s none to hatch."
+  expect end_of_note(open_evening(with_two_out())) == "None can hatch unless every duck is home."
 }

@@ -1,5 +1,7 @@
 import test_tabs { BrowserTab, becomes_true, css, role, wait }
-import ./playing { advice_shown, color_over, lead_into_the_rice, open_game, point_at, reading }
+import ./playing {
+  advice_shown, color_over, lead_into_the_rice, open_game, open_menu, point_at, reading,
+}
 import ./rules/day { Day }
 
 with test_tabs
@@ -117,4 +119,29 @@ test "resting the pointer on a button shows its key" {
   tab.hover("Call home")
   wait(1s)
   expect tab.has_text(role(:tooltip), "Bring on the sunset") and tab.has_text(role(:tooltip), "H")
+}
+
+test "the advice goes from the controls to the weeds, and at dusk counts the ducks in" {
+  set_time_limit(2m)
+  (start, about_weeds) = each(
+    ("Open the gate", "Lead them over the purple weeds, and keep them moving."),
+    ("New season", "A terrace grows tonight if it has 5 weeds or fewer."),
+  )
+
+  tab = open_menu(frame_rate: 10)
+  tab.click(start)
+  wait(9s)
+  expect advice_shown(tab) == "Walk the banks, and lead the flock out of the pond with the flag."
+  wait(2s)
+  expect advice_shown(tab) == about_weeds
+
+  tab.press("h")
+  var given = List<Text>()
+  while tab.count(css(".hud")) == 1 {
+    advice = advice_shown(tab)
+    if given.last() != advice { given.push(advice) }
+    wait(100ms)
+  }
+
+  expect given[given.size - 2..] == ["Sunset. Lead 1 duck back to the lantern.", "That’s everyone."]
 }

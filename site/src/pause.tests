@@ -178,3 +178,20 @@ test "if the window changes during a pause, a still mouse aims at what's under i
   wait(1s)
   expect flag_is_over(tab, "Banana Terrace")
 }
+
+test "an aim that a finger has taken from the mouse outlasts a pause, until the mouse moves" {
+  tab = open_game(has_touch: true)
+  tab.point_at(canvas, 600.0, 660.0)
+  wait(1s)
+  expect flag_is_over(tab, "Long Terrace")
+  tab.finger_down(canvas, 400.0, 640.0)
+  tab.finger_up()
+  wait(1s)
+  tab.press("p")
+  tab.press("p")
+  wait(1s)
+  expect flag_is_over(tab, "the pond")
+  tab.point_at(canvas, 601.0, 660.0)
+  wait(1s)
+  expect flag_is_over(tab, "Long Terrace")
+}

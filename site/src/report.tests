@@ -2,7 +2,7 @@ import test_tabs { BrowserTab, TestColor, becomes_true, css, role, wait }
 import ./art/camera { bend }
 import ./art/plants { plant_places }
 import ./art/snapshots { view_of }
-import ./playing { lead_into_the_rice, open_game, open_menu, point_at, reading }
+import ./playing { call_home_at_once, lead_into_the_rice, open_game, open_menu, point_at, reading }
 import ./rules/hills { Hill }
 import ./rules/vector { Vector }
 import ./twin { Twin, way_round }
@@ -198,4 +198,18 @@ test "Space that's still held at nightfall doesn't scroll past the stars, but a 
   tab.key_repeat("space")
   tab.key_up("space")
   expect becomes_true(2s, () => tab.bounding_box(css("h1")).y < 0.0)
+}
+
+test "the report offers the next hillside, unless it's on the last" {
+  set_time_limit(2m)
+  tab = open_menu()
+  tab.click("Heron Hill")
+  tab.click("Open the gate")
+  call_home_at_once(tab)
+  expect tab.texts(css("button")) == ["Menu", "Play again", "Next hillside"]
+  tab.click("Next hillside")
+  expect reading(tab, "clock") == "2:30" and reading(tab, "ducks") == "0 out, 24 home"
+  call_home_at_once(tab)
+  expect tab.has_text(css("header"), "The Cloud Stairs")
+  expect tab.texts(css("button")) == ["Menu", "Play again"]
 }

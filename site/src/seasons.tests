@@ -226,3 +226,54 @@ test "a day whose season another tab has replaced says so, and leads to the menu
   tab.click("Menu")
   expect tab.is_visible("New season") and not tab.is_visible("Continue")
 }
+
+// Plays one idle day on the first hillside, two on the second and three on the third.
+fn open_menu_with_three_seasons() -> BrowserTab {
+  tab = open_menu()
+  for days_after_the_first, hill in Hill.all {
+    tab.click(hill.title)
+    tab.click("New season")
+    call_home_at_once(tab)
+    for _ in 0..days_after_the_first { idle_through_a_day(tab) }
+    tab.click("Menu")
+  }
+
+  tab.reload()
+  tab
+}
+
+// What the menu says of each hillside's season.
+fn seasons_shown(tab: BrowserTab) -> List<Text> {
+  List.filled_by(
+    3,
+    index => tab.texts(css(".hills button:nth-child({index + 1}) .season")).join(""),
+  )
+}
+
+test "each hillside's season is saved under its own name, and is no use to another hillside" {
+  set_time_limit(2m)
+  tab = open_menu_with_three_seasons()
+  expect seasons_shown(tab)
+    == ["Season: day 1 of 5 done", "Season: day 2 of 5 done", "Season: day 3 of 5 done"]
+  expect tab.stored_keys(:local).sorted() == ["season-clouds", "season-heron", "season-steps"]
+
+  tab.store(:local, "season-clouds", tab.stored(:local, "season-heron"))
+  tab.reload()
+  expect seasons_shown(tab) == ["Season: day 1 of 5 done", "Season: day 2 of 5 done", ""]
+}
+
+test "only the season that couldn't be saved says so" {
+  set_time_limit(2m)
+  tab = open_menu_with_three_seasons()
+  tab.set_storage_full(true)
+  tab.click("Heron Hill")
+  tab.click("Continue")
+  idle_through_a_day(tab)
+  expect title_shown(tab) == "Day 3 of 5" and tab.texts(role(:alert)) == [failure]
+  for (hill, date) in [(Hill.steps, 1), (Hill.clouds, 3)] {
+    tab.click("Menu")
+    tab.click(hill.title)
+    tab.click("Continue")
+    expect title_shown(tab) == "Day {date} of 5" and tab.count(role(:alert)) == 0
+  }
+}
