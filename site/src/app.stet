@@ -22,8 +22,8 @@ view Page() {
   <main
     on.keydown={press_key(event)}
     on.keyup={input.release_key(event)}
-    on.pointermove={input.track_pointer(event)}
-    on.pointerleave={input.lose_track(event)}
+    on.pointermove={input.move_in_window(event)}
+    on.pointerleave={input.leave_window(event)}
   >
     <Stage/>
     match game.screen {

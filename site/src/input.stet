@@ -66,18 +66,21 @@ pub fn press_pointer(event: PointerEvent) {
   if viewpoint.pinch is none { @pointing.press(event, viewpoint.in_play) }
 }
 
-pub fn move_pointer(event: PointerEvent) { @pointing.move(unpinched(event), viewpoint.in_play) }
 pub fn release_pointer(event: PointerEvent) { @pointing.release(event, viewpoint.in_play) }
-pub fn lose_pointer(event: PointerEvent) { @pointing.leave(event, viewpoint.in_play) }
-pub fn track_pointer(event: PointerEvent) { @pointing.track(unpinched(event)) }
-pub fn lose_track(event: PointerEvent) { @pointing.lose_track(event) }
 
-// A mouse keeps its place on the screen as a pinch is undone, so this is where it will be by then.
-fn unpinched(event: PointerEvent) -> PointerEvent {
-  pinch = viewpoint.pinch else return event
-  at = (Vector { x: event.client_x, y: event.client_y } - pinch.corner) * pinch.zoom
-  PointerEvent { ..event, x: at.x, y: at.y, client_x: at.x, client_y: at.y }
+// The picture's own events give the flag its aim, and take it away.
+pub fn move_on_picture(event: PointerEvent) {
+  @pointing.move_on_picture(event, viewpoint.in_play, pinch: viewpoint.pinch)
 }
+
+pub fn leave_picture(event: PointerEvent) { @pointing.leave_picture(event, viewpoint.in_play) }
+
+// The whole window's events only note where the mouse is, for when a pause ends.
+pub fn move_in_window(event: PointerEvent) {
+  @pointing.move_in_window(event, pinch: viewpoint.pinch)
+}
+
+pub fn leave_window(event: PointerEvent) { @pointing.leave_window(event) }
 
 // A key or a button that's let go while the game isn't listening is never reported.
 pub fn let_go() {

@@ -43,6 +43,12 @@ fn event_over(place: Vector, tool: Tool, button: Int, is_down: Bool) -> PointerE
 // The place as it comes back from the window, which rounds it a little.
 fn as_aimed(place: Vector) -> Vector { laptop.place_at(window_point(laptop, place)) }
 
+// A move on the picture is one in the window too.
+fn Pointers.move(edit self, event: PointerEvent, camera: Camera) {
+  @move_on_picture(event, camera)
+  @move_in_window(event)
+}
+
 fn Pointers.put_down(edit self, tool: Tool, place: Vector) {
   @press(event_over(place, tool, 0, true), laptop)
 }
@@ -98,13 +104,10 @@ test "through any gestures, each finger or pen keeps the job that it came down t
       (false, true) => pointers.press(event, camera)
       (true, false) => pointers.release(event, camera)
       (false, false) if is_leaving => {
-        pointers.leave(event, camera)
-        pointers.lose_track(event)
+        pointers.leave_picture(event, camera)
+        pointers.leave_window(event)
       }
-      else => {
-        pointers.move(event, camera)
-        pointers.track(event)
-      }
+      else => pointers.move(event, camera)
     }
 
     is_lifting = (was_pressed and not is_pressed) or (step is :tap(_) and not jobs.has(tool))

@@ -62,10 +62,10 @@ pub view Stage() {
     aria-label="The rice terraces. {@whereabouts}"
     on.mount={watch_for_resets(element)}
     on.pointerdown={input.press_pointer(event)}
-    on.pointermove={input.move_pointer(event)}
+    on.pointermove={input.move_on_picture(event)}
     on.pointerup={input.release_pointer(event)}
     on.pointercancel={input.release_pointer(event)}
-    on.pointerleave={input.lose_pointer(event)}
+    on.pointerleave={input.leave_picture(event)}
     on.contextmenu.prevent={}
   ></canvas>
 }

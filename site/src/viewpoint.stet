@@ -1,6 +1,6 @@
 // The camera that the window has, for the picture and the pointers alike.
 import browser
-import ./art/camera { Camera, bend, slide_after }
+import ./art/camera { Camera, Pinch, bend, slide_after }
 import ./rules/flag { Flag }
 import ./rules/vector { Vector }
 
@@ -10,9 +10,6 @@ pub var whole = window_camera()
 var slide = 0.0
 
 pub live in_play = @whole.in_play(@slide)
-
-// A pinch enlarges the window `zoom` times, and this `corner` of it is at the screen's top left.
-pub data Pinch { corner: Vector, zoom: F64 }
 
 // There's none while the whole window is on the screen.
 pub var pinch = pinch_in_force()

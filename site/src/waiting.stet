@@ -1,6 +1,7 @@
 // Says why a day is waiting, in the middle of whatever part of the window is on the screen.
+import ./art/camera { Pinch }
 import ./rules/vector { Vector }
-import ./viewpoint { Pinch }
+import ./viewpoint
 
 pub view Waiting() {
   pinch = viewpoint.pinch else Pinch { corner: Vector {}, zoom: 1.0 }

@@ -77,6 +77,12 @@ pub fn Camera.place_at(self, point: Vector) -> Vector {
   unbend(@view().at(point.x / @width, point.y / @height))
 }
 
+// A pinch enlarges the window `zoom` times, and this `corner` of it is at the screen's top left.
+pub data Pinch { corner: Vector, zoom: F64 }
+
+// Where a point of the window is on the screen.
+pub fn Pinch.on_screen(self, point: Vector) -> Vector { (point - @corner) * @zoom }
+
 // Where a place on the hillside is in the picture. This turns the rules' rectangles into terraces
 // that follow the curve of the hill.
 pub fn bend(place: Vector) -> Vector {
