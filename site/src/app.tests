@@ -1,7 +1,7 @@
 import test_tabs { BoundingBox, BrowserTab, css, open_tab, role, wait }
 import ./art/camera { Camera, bend }
 import ./harvest_report { idle_through_a_day }
-import ./playing { advice_shown, open_game, open_menu, store }
+import ./testing/playing { advice_shown, open_game, open_menu, store }
 import ./rules/day { Day }
 import ./rules/hills { Hill }
 import ./rules/season { after_catching }

@@ -1,5 +1,5 @@
 import test_tabs { BrowserTab, css, wait }
-import ./playing { open_game }
+import ./testing/playing { open_game }
 
 with test_tabs
 

@@ -1,7 +1,7 @@
 import test_tabs { BrowserTab, css, wait }
 import ./art/board { read_board }
 import ./harvest_report { idle_through_a_day }
-import ./playing { call_home_at_once, open_evening, reading, reopen }
+import ./testing/playing { call_home_at_once, open_evening, reading, reopen }
 import ./rules/season { after_catching, with_two_out }
 
 with test_tabs

@@ -1,14 +1,13 @@
-import test_tabs { css, wait }
-import ./art/scene { temper_by_color }
-import ./art/signs { read_ring }
+import test_tabs { css }
 import ./art/plants { colors_of_a_patch, is_leaf }
 import ./report { colors_in, flowers_of, is_purple, is_straw, roots_of }
 import ./rules/crop { Crop }
 import ./rules/rice { Patch }
 import ./rules/season { after_weeding, tomorrow, with_crop, with_two_out }
-import ./playing {
-  color_over, reading, open_evening, call_home_at_once, open_menu, reopen, store, title_shown,
+import ./testing/playing {
+  call_home_at_once, open_evening, open_menu, reading, reopen, store, title_shown,
 }
+import ./testing/shots { color_over, read_ring, temper_by_color }
 
 with test_tabs
 

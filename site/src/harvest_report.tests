@@ -1,11 +1,11 @@
-import test_tabs { BrowserTab, css, role, wait }
+import test_tabs { BrowserTab, css }
 import ./art/plants { colors_of_a_patch, is_gold }
-import ./playing { call_home_at_once, open_evening, reopen, store, title_shown }
 import ./report { colors_in, flowers_of, is_purple }
 import ./rules/crop { Rice }
 import ./rules/harvest { fair_crop }
 import ./rules/hills { Hill }
 import ./rules/season { after_catching, fourth_evening, with_crop }
+import ./testing/playing { call_home_at_once, open_evening, reopen, store, title_shown }
 
 with test_tabs
 

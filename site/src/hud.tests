@@ -1,8 +1,9 @@
 import test_tabs { BrowserTab, becomes_true, css, role, wait }
-import ./playing {
-  advice_shown, color_over, lead_into_the_rice, open_game, open_menu, point_at, reading,
-}
 import ./rules/day { Day }
+import ./testing/playing {
+  advice_shown, lead_into_the_rice, open_game, open_menu, point_at, reading,
+}
+import ./testing/shots { color_over }
 
 with test_tabs
 

@@ -1,17 +1,18 @@
 import test_tabs { BrowserTab, wait }
 import ./art/camera { bend }
-import ./playing { canvas, color_over, flag_is_over, hold, keeper_is_at, open_game, point_at }
+import ./testing/playing { canvas, flag_is_over, hold, open_game, point_at }
+import ./testing/shots { color_over, is_flapping_at, keeper_is_at }
 
 with test_tabs
 
 test "the arrows and W, A, S and D walk the keeper to the ends of the banks" {
   tab = open_game()
   wait(1s)
-  expect keeper_is_at(tab, 500.0, 580.0)
+  expect keeper_is_at(tab, 500, 580)
   hold(tab, each("down", "s"), 2s)
-  expect keeper_is_at(tab, 500.0, 720.0) and not keeper_is_at(tab, 500.0, 580.0)
+  expect keeper_is_at(tab, 500, 720) and not keeper_is_at(tab, 500, 580)
   hold(tab, "d", 4s)
-  expect keeper_is_at(tab, 1020.0, 720.0)
+  expect keeper_is_at(tab, 1020, 720)
 }
 
 test "the keeper stops when the key is let go" {
@@ -19,7 +20,7 @@ test "the keeper stops when the key is let go" {
   wait(1s)
   hold(tab, "right", 1s)
   wait(2s)
-  expect keeper_is_at(tab, 680.0, 580.0)
+  expect keeper_is_at(tab, 680, 580)
 }
 
 test "the flag follows the pointer, but only as far as the pole reaches" {
@@ -53,7 +54,7 @@ test "the keys still walk after Call home has been clicked" {
   wait(2s)
   tab.click("Call home")
   hold(tab, "down", 1s)
-  expect tab.is_focused(canvas) and keeper_is_at(tab, 500.0, 720.0)
+  expect tab.is_focused(canvas) and keeper_is_at(tab, 500, 720)
 }
 
 test "the browser's own shortcuts don't walk the keeper, or leave a key stuck" {
@@ -64,7 +65,7 @@ test "the browser's own shortcuts don't walk the keeper, or leave a key stuck" {
   tab.key_down("meta")
   tab.key_down("a")
   wait(1s)
-  expect keeper_is_at(tab, 680.0, 580.0)
+  expect keeper_is_at(tab, 680, 580)
 }
 
 test "a second finger flaps the flag without moving it" {
@@ -100,7 +101,7 @@ test "lifting two fingers unevenly leaves the flag where it was" {
   tab = lift_the_leader()
   tab.finger_up(finger: 2)
   wait(2s)
-  expect flag_is_over(tab, "the pond") and keeper_is_at(tab, 500.0, 580.0)
+  expect flag_is_over(tab, "the pond") and keeper_is_at(tab, 500, 580)
 }
 
 test "a finger that's put back leads again, while the second goes on flapping" {
@@ -120,20 +121,6 @@ test "a finger that's put back leads again, while the second goes on flapping" {
   tab.finger_move(canvas, far.x, far.y, finger: 1)
   wait(4s)
   expect flag_is_over(tab, "Shrine Terrace")
-}
-
-// A flag that's at rest hangs from 56 above the water, give or take 2, and a flapping one dips well
-// below that. This watches the top of its red cloth for a second and a half.
-pub fn is_flapping_at(tab: BrowserTab, x: F64, y: F64) -> Bool {
-  tops = List.filled_by(6, _ => {
-    wait(250ms)
-    List.filled_by(40, step => 64.0 - F64(step)).first_where(height => {
-      color = color_over(tab, x, y, above: height)
-      color.r > color.g + 120
-    }) else panic("the flag isn't there")
-  })
-
-  tops.any(top => top < 48.0)
 }
 
 // Plumage is warmer in color than the water and its ripples.

@@ -1,6 +1,7 @@
 import test_tabs { BrowserTab, TestColor, css, open_blank_tab, role, wait }
-import ./playing { canvas, color_over, hold, keeper_is_at, open_game, open_menu, point_at, reading }
 import ./rules/vector { Vector }
+import ./testing/playing { canvas, hold, open_game, open_menu, point_at, reading }
+import ./testing/shots { color_over, keeper_is_at }
 
 with test_tabs
 
@@ -63,11 +64,11 @@ fn open_game_with_less_motion() -> BrowserTab {
 test "the menu's still day is painted, however old the day that was left for it" {
   tab = open_game_with_less_motion()
   hold(tab, "down", each(11750ms, 12s, 12250ms))
-  expect keeper_is_at(tab, 500.0, 720.0)
+  expect keeper_is_at(tab, 500, 720)
   tab.press("p")
   tab.click("Menu")
   wait(1s)
-  expect not keeper_is_at(tab, 500.0, 720.0)
+  expect not keeper_is_at(tab, 500, 720)
 }
 
 // The colors along a line through the flag, and on toward the pointer.

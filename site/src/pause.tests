@@ -1,8 +1,6 @@
 import test_tabs { BrowserTab, css, role, wait }
-import ./input { is_flapping_at }
-import ./playing {
-  canvas, flag_is_over, hold, keeper_is_at, open_game, open_menu, point_at, reading,
-}
+import ./testing/playing { canvas, flag_is_over, hold, open_game, open_menu, point_at, reading }
+import ./testing/shots { is_flapping_at, keeper_is_at }
 
 with test_tabs
 
@@ -44,7 +42,7 @@ test "leaving the tab pauses the day, and lets go of a key that was held" {
   tab.show()
   tab.click("Carry on")
   wait(2s)
-  expect keeper_is_at(tab, 680.0, 580.0)
+  expect keeper_is_at(tab, 680, 580)
 }
 
 test "after the Pause button has been used, Space still flaps and doesn't press it again" {
@@ -119,7 +117,7 @@ test "a finger that's down when a pause begins counts as lifted" {
   tab.press("p")
   tab.finger_move(canvas, 600.0, 660.0)
   hold(tab, "d", 1s)
-  expect flag_is_over(tab, "the pond") and keeper_is_at(tab, 680.0, 580.0)
+  expect flag_is_over(tab, "the pond") and keeper_is_at(tab, 680, 580)
 }
 
 test "a mouse that clicks Carry on aims at what was behind the button" {

@@ -2,10 +2,12 @@ import test_tabs { BrowserTab, TestColor, becomes_true, css, role, wait }
 import ./art/camera { bend }
 import ./art/plants { plant_places }
 import ./art/snapshots { view_of }
-import ./playing { call_home_at_once, lead_into_the_rice, open_game, open_menu, point_at, reading }
 import ./rules/hills { Hill }
 import ./rules/vector { Vector }
-import ./twin { Twin, way_round }
+import ./testing/playing {
+  call_home_at_once, canvas, lead_into_the_rice, open_game, open_menu, point_at, reading,
+}
+import ./testing/twin { Twin, way_round }
 
 with test_tabs
 

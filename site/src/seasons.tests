@@ -1,14 +1,15 @@
 import json
-import test_tabs { BrowserTab, css, open_blank_tab, role, wait }
-import ./harvest_report { nearly_ripe, idle_through_a_day }
-import ./playing {
-  call_home_at_once, color_over, hold, keeper_is_at, lead_into_the_rice, open_evening, open_menu,
-  reading, reopen, store, title_shown,
-}
+import test_tabs { BrowserTab, css, role, wait }
+import ./harvest_report { idle_through_a_day, nearly_ripe }
 import ./report { is_purple }
 import ./rules/save { Save }
 import ./rules/season { Season, after_catching, after_weeding, fourth_evening, tomorrow }
 import ./rules/vector { Vector }
+import ./testing/playing {
+  call_home_at_once, hold, lead_into_the_rice, open_evening, open_menu, reading, reopen, store,
+  title_shown,
+}
+import ./testing/shots { color_over, keeper_is_at }
 
 with test_tabs
 
@@ -26,7 +27,7 @@ test "an unfinished season is replaced only after a yes" {
   expect reading(tab, "day") == "1 of 5"
   wait(250ms)
   hold(tab, "right", 1s)
-  expect keeper_is_at(tab, 680.0, 580.0)
+  expect keeper_is_at(tab, 680, 580)
   call_home_at_once(tab)
   expect title_shown(tab) == "Day 1 of 5" and tab.count(role(:alert)) == 0
 }

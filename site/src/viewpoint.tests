@@ -1,37 +1,15 @@
 // The closer view on an upright phone, as it comes out on the canvas.
-import test_tabs { BrowserTab, TestColor, css, wait }
-import ./art/scene { temper_by_color }
-import ./playing { canvas, flag_is_over, hold, open_game, open_menu, reading, title_shown }
+import test_tabs { BrowserTab, TestColor, wait }
 import ./report { colors_in, flowers_of, is_purple }
 import ./rules/day { Day }
 import ./rules/hills { Hill }
 import ./rules/tally { crop_in }
 import ./rules/vector { Vector }
-import ./twin { Twin, twin_on_phone }
+import ./testing/playing { canvas, flag_is_over, hold, open_game, open_menu, reading, title_shown }
+import ./testing/shots { Shot, close_shot, color_over, keeper_is_at, temper_by_color, whole_shot }
+import ./testing/twin { Twin, twin_on_phone }
 
 with test_tabs
-
-// What a window should show: the part of the picture that's `width` across from `left`, with the
-// picture's middle line halfway down.
-pub data Shot { window: Vector, left: F64, width: F64 }
-
-pub fn close_shot(left: F64) -> Shot {
-  Shot { window: Vector { x: 390.0, y: 844.0 }, left, width: 640.0 }
-}
-
-fn whole_shot(width: F64, height: F64) -> Shot {
-  across = max(1280.0, 800.0 * width / height)
-  Shot { window: Vector { x: width, y: height }, left: 640.0 - across / 2.0, width: across }
-}
-
-pub fn Shot.pixel_of(self, point: Vector) -> Vector {
-  (point - Vector { x: @left, y: 400.0 }) * (@window.x / @width) + Vector { y: @window.y / 2.0 }
-}
-
-pub fn Shot.color(self, tab: BrowserTab, point: Vector) -> TestColor {
-  pixel = @pixel_of(point)
-  tab.color_at(canvas, pixel.x, pixel.y)
-}
 
 fn Shot.has(self, place: Vector) -> Bool { @left + 4.0 < bend(place).x < @left + @width - 4.0 }
 
@@ -50,15 +28,8 @@ fn shows(tab: BrowserTab, shot: Shot, hill: Hill = :steps) -> Bool {
 
 fn shows_flag_at(tab: BrowserTab, shot: Shot, place: Vector) -> Bool {
   [52.0, 49.0].any(height => {
-    cloth = shot.color(tab, bend(place) - Vector { y: height })
+    cloth = color_over(tab, place.x, place.y, above: height, shot: shot)
     cloth.r > cloth.g + 120
-  })
-}
-
-fn shows_keeper_at(tab: BrowserTab, shot: Shot, place: Vector) -> Bool {
-  [-4.0, 4.0].any(side => {
-    shirt = shot.color(tab, bend(place) + Vector { x: side, y: -26.0 })
-    shirt.b > shirt.g + 45 and shirt.r < 90
   })
 }
 
@@ -66,7 +37,7 @@ fn Twin.is_shown(edit self, shot: Shot) -> Bool {
   tab = @look()
   shows(tab, shot)
     and shows_flag_at(tab, shot, @day.flag.at)
-    and shows_keeper_at(tab, shot, @day.keeper.spot.vector())
+    and keeper_is_at(tab, @day.keeper.spot.x, @day.keeper.spot.y, shot: shot)
 }
 
 fn open_phone(pixel_ratio: F64 = 1.0) -> BrowserTab {
@@ -95,7 +66,7 @@ test "on a phone the menu has the whole hillside, and a day opens twice as large
   (day, shot) = (Day(:steps), close_shot(0.0))
   expect shows(tab, shot) and 140 <= pond_width(tab, shot) <= 146
   expect shows_flag_at(tab, shot, day.flag.at)
-  expect shows_keeper_at(tab, shot, day.keeper.spot.vector())
+  expect keeper_is_at(tab, day.keeper.spot.x, day.keeper.spot.y, shot: shot)
   post = shot.color(tab, bend(day.hillside.gate()) + Vector { x: -12.0, y: -40.0 })
   expect post.r > post.g + 100
   expect temper_by_color(shot.color(tab, bend(day.flock.home[0].at) - Vector { y: 3.0 })) == :bold

@@ -1,9 +1,9 @@
 // Reads the board over the gate from its pixels, as a player would.
 import test_tabs { BrowserTab }
-import ../playing { canvas }
+import ../testing/playing { canvas }
 import ../rules/hills { Hill }
 import ../rules/vector { Vector }
-import ../twin { Twin }
+import ../testing/twin { Twin }
 import ./camera { bend }
 
 with test_tabs

@@ -1,8 +1,9 @@
 import test_tabs { BrowserTab, TestColor, wait }
-import ../playing { color_over, open_menu }
 import ../rules/hills { Hill }
 import ../rules/season { after_weeding }
-import ../twin { twin_after }
+import ../testing/playing { open_menu }
+import ../testing/shots { color_over }
+import ../testing/twin { twin_after }
 
 with test_tabs
 

@@ -1,5 +1,5 @@
 import test_tabs { BrowserTab, TestColor }
-import ../playing { open_evening }
+import ../testing/playing { open_evening }
 import ../report { colors_in }
 import ../rules/hills { Hill }
 import ../rules/hillside { Plot }

@@ -1,21 +1,15 @@
-import test_tabs { BrowserTab, TestColor }
-import ../playing { canvas, color_over }
+import test_tabs { BrowserTab }
 import ../rules/duck { Duck, Temper }
 import ../rules/season { sleeping_out }
 import ../rules/steering
 import ../rules/vector { Vector }
-import ../twin { Twin, twin_after }
+import ../testing/playing { canvas }
+import ../testing/shots { color_over, temper_by_color }
+import ../testing/twin { Twin, twin_after }
 import ./bubbles { thinkers_in }
 import ./camera { bend }
 
 with test_tabs
-
-// The temper that a player would guess from a duck's breast: dark brown, tan or white.
-pub fn temper_by_color(color: TestColor) -> Temper? {
-  if color.r > 225 and color.b > 190 { return :shy }
-  if color.r < color.b + 45 { return none }
-  if color.r > 170 { :steady } else { :bold }
-}
 
 test "each duck is painted where it is, in the plumage of its temper, in the yard and out" {
   set_time_limit(2m)

@@ -1,67 +1,16 @@
-import test_tabs { BrowserTab, TestColor }
-import ../playing { canvas }
+import test_tabs { BrowserTab }
 import ../rules/hills { Hill }
 import ../rules/hillside { Plot }
 import ../rules/season { sleeping_out }
 import ../rules/tally { crop_in }
-import ../twin { Twin, twin_after, twin_on_phone, way_round }
-import ../viewpoint { Shot, close_shot }
+import ../testing/shots { Paint, Shot, close_shot, laptop_shot, paint_of, read_ring, whole_shot }
+import ../testing/twin { Twin, twin_after, twin_on_phone, way_round }
 import ./camera { bend }
 
 with test_tabs
 
-type Paint = amber | red | other
-
-// `point` is in the picture, which is 1280 by 800. It sits as large as it can in mid-window, unless
-// there's a close shot.
-fn paint_at(tab: BrowserTab, window: Vector, close: Shot?, point: Vector) -> Paint {
-  if close is some(shot) { return paint_of(shot.color(tab, point)) }
-  zoom = min(window.x / 1280.0, window.y / 800.0)
-  pixel = window / 2.0 + (point - Vector { x: 640.0, y: 400.0 }) * zoom
-  paint_of(tab.color_at(canvas, pixel.x, pixel.y))
-}
-
-fn paint_of(color: TestColor) -> Paint {
-  match (color.r, color.g, color.b) {
-    (255, 196, 0) => :amber
-    (255, 48, 32) => :red
-    else => :other
-  }
-}
-
-// Checks a patch's ring at twelve places round the clock, and returns how many of them are filled.
-// It leaves out those that a neighbor's ring overlaps, and the very tip of the filled part.
-pub fn read_ring(tab: BrowserTab, rice: Rice, crop: Crop, close: Shot? = none) -> Int {
-  box = tab.bounding_box(canvas)
-  window = Vector { x: box.width, y: box.height }
-  share = F64(rice.patch.warned_ticks()) / 120.0
-  paint: Paint = if share < 0.7 { :amber } else { :red }
-  rivals = crop.rice.filter(other => other.at != rice.at and other.patch.is_warning())
-  var filled = 0
-  for hour in 0..12 {
-    turn = (F64(hour) + 0.75) / 12.5
-    point = bend(rice.at) + Vector { x: (turn * tau).sin(), y: -(turn * tau).cos() } * 33.0
-    if (turn - share).abs() < 0.025 or rivals.any(other => bend(other.at).is_within(44.0, point)) {
-      continue
-    }
-
-    expect (rice.at, hour, paint_at(tab, window, close, point))
-      == (rice.at, hour, if turn < share { paint } else { :other })
-    if turn < share { filled += 1 }
-  }
-
-  // Even a ring that has only just appeared has its badge.
-  badge = bend(rice.at) - Vector { y: 40.0 }
-  if not rivals.any(other => bend(other.at).is_within(44.0, badge)) {
-    expect (rice.at, paint_at(tab, window, close, badge))
-      == (rice.at, if share > 0.0 { paint } else { :other })
-  }
-
-  filled
-}
-
 // Reads the rings as soon as one on this terrace is showing, is half full, and is full.
-fn watch_rings_fill(edit twin: Twin, terrace: Plot) {
+fn watch_rings_fill(edit twin: Twin, terrace: Plot, shot: Shot = laptop_shot) {
   for stage in [1, 60, 120] {
     twin.play_until(
       day => crop_in(terrace, day.crop).rice.any(rice => rice.patch.warned_ticks() >= stage)
@@ -70,7 +19,7 @@ fn watch_rings_fill(edit twin: Twin, terrace: Plot) {
     var filled = 0
     for rice in twin.day.crop.rice {
       if rice.patch.is_warning() or terrace.covers(rice.at) {
-        filled += read_ring(tab, rice, twin.day.crop)
+        filled += read_ring(tab, rice, twin.day.crop, shot: shot)
       }
     }
 
@@ -100,7 +49,7 @@ test "the rings are still over their patches when the window changes to a phone'
   terrace = Hill.steps.hillside().plots[3]
   twin.lead_to(terrace.water().at(0.5, 0.5))
   twin.look().resize(844, 390, pixel_ratio: 3.0)
-  watch_rings_fill(edit twin, terrace)
+  watch_rings_fill(edit twin, terrace, shot: whole_shot(844.0, 390.0))
 }
 
 // How many of twelve places are filled round the sign that's level with this patch, and with what.
@@ -173,6 +122,6 @@ test "on a phone, a ring that's in view is over its patch, and has no sign" {
 
   (tab, shot, crop) = (twin.look(), close_shot(twin.slide), twin.day.crop)
   warning = crop.rice.filter(rice => rice.patch.is_warning())
-  expect twin.slide > 300.0 and warning.sum(rice => read_ring(tab, rice, crop, close: shot)) >= 6
+  expect twin.slide > 300.0 and warning.sum(rice => read_ring(tab, rice, crop, shot: shot)) >= 6
   expect warning.all(rice => read_sign(tab, shot, rice) == (0, Paint.other))
 }

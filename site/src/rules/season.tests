@@ -2,7 +2,7 @@ import ./day { Controls }
 import ./duck { Temper }
 import ./flock { with_sleepers, with_strays }
 import ./growth { weeded_to, weeds_left }
-import ./tally { crop_in, rice_standing }
+import ./tally { rice_standing }
 import ./vector { Vector }
 
 // Calls home at once, and lets the day run out.

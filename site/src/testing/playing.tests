@@ -1,11 +1,11 @@
-// Helpers for the page tests.
+// Opens the page, plays it, and reads its words.
 import json
-import test_tabs { BrowserTab, TestColor, css, open_blank_tab, wait }
-import ./art/camera { bend }
-import ./rules/hills { Hill }
-import ./rules/save { Save }
-import ./rules/season { Season }
-import ./rules/vector { Vector }
+import test_tabs { BrowserTab, css, open_blank_tab, wait }
+import ../art/camera { bend }
+import ../rules/hills { Hill }
+import ../rules/save { Save }
+import ../rules/season { Season }
+import ../rules/vector { Vector }
 
 pub const canvas = css("#stage")
 
@@ -39,20 +39,6 @@ pub fn hold(tab: BrowserTab, key: Str, time: Duration) {
 
 pub fn flag_is_over(tab: BrowserTab, place: Str) -> Bool {
   tab.name_of(canvas) == "The rice terraces. The flag is over {place}."
-}
-
-// The color that's painted `above` a place on the hillside.
-pub fn color_over(tab: BrowserTab, x: F64, y: F64, above: F64 = 0.0) -> TestColor {
-  point = bend(Vector { x, y })
-  tab.color_at(canvas, point.x, point.y - above)
-}
-
-// The keeper's shirt is the only deep blue in the picture.
-pub fn keeper_is_at(tab: BrowserTab, x: F64, y: F64) -> Bool {
-  [-4.0, 4.0].any(side => {
-    shirt = color_over(tab, x + side, y, above: 26.0)
-    shirt.b > shirt.g + 45 and shirt.r < 90
-  })
 }
 
 // What the bar shows for "clock", "weeds", "rice" or "ducks".

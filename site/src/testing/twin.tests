@@ -1,14 +1,14 @@
 // A game in a tab, and the same day played beside it by the rules alone. The twin knows where every
 // duck and warning is, so a test can look for each of them in the picture.
 import test_tabs { BrowserTab, wait }
-import ./art/camera { Camera, bend, unbend }
-import ./playing { canvas, open_evening, open_menu, reading }
-import ./rules/day { Controls, Day }
-import ./rules/hills { Hill }
-import ./rules/route { walk_toward }
-import ./rules/season { Season, tomorrow }
-import ./rules/tally { crop_in }
-import ./rules/vector { Vector }
+import ../art/camera { Camera, bend, unbend }
+import ../rules/day { Controls, Day }
+import ../rules/hills { Hill }
+import ../rules/route { walk_toward }
+import ../rules/season { Season, tomorrow }
+import ../rules/tally { crop_in }
+import ../rules/vector { Vector }
+import ./playing { canvas, hold, open_evening, open_menu, reading }
 
 // Each step in Chromium is slow, so the tab lags behind until there's something to do or to see.
 pub type Twin {
