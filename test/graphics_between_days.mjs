@@ -3,20 +3,14 @@
 import { test } from "./support/page.mjs"
 import { expectSamePicturesAfterReset, upright } from "./support/resets.mjs"
 
-async function finishDay(page, start) {
-  await page.choose(start)
-  await page.choose("Call home")
-  await page.play(2)
-}
-
 await test("a reset leaves each screen between days as it was", upright, async page => {
   await expectSamePicturesAfterReset(page)
-  await finishDay(page, "Open the gate")
+  await page.finishDay("Open the gate")
   await expectSamePicturesAfterReset(page)
   await page.choose("Menu")
-  await finishDay(page, "New season")
+  await page.finishDay("New season")
   await expectSamePicturesAfterReset(page)
-  for (let day = 2; day <= 5; day++) await finishDay(page, "Next day")
+  for (let day = 2; day <= 5; day++) await page.finishDay("Next day")
   await page.choose("See the harvest")
   await expectSamePicturesAfterReset(page)
 })

@@ -38,12 +38,6 @@ async function expectWaitUntilPinchedBack(page, stopped, twoSecondsOn) {
   assert.ok(!await showsAdvice(page))
 }
 
-async function finishDay(page, start) {
-  await page.choose(start)
-  await page.choose("Call home")
-  await page.play(3)
-}
-
 async function pauseAfterThreeSeconds(page) {
   await page.choose("Open the gate")
   await page.play(3)
@@ -51,7 +45,7 @@ async function pauseAfterThreeSeconds(page) {
 }
 
 async function askToReplaceSeason(page) {
-  await finishDay(page, "New season")
+  await page.finishDay("New season")
   await page.choose("Menu")
   await page.choose("New season")
 }
@@ -61,9 +55,9 @@ for (const [button, getThere, stopped, twoSecondsOn] of [
   ["New season", () => {}, "1:30", "1:28"],
   ["Open the gate", () => {}, "1:30", "1:28"],
   ["Replace it", askToReplaceSeason, "1:30", "1:28"],
-  ["Next day", page => finishDay(page, "New season"), "1:21", "1:19"],
-  ["Play again", page => finishDay(page, "Open the gate"), "1:30", "1:28"],
-  ["Next hillside", page => finishDay(page, "Open the gate"), "2:00", "1:58"],
+  ["Next day", page => page.finishDay("New season"), "1:21", "1:19"],
+  ["Play again", page => page.finishDay("Open the gate"), "1:30", "1:28"],
+  ["Next hillside", page => page.finishDay("Open the gate"), "2:00", "1:58"],
   ["Carry on", pauseAfterThreeSeconds, "1:27", "1:25"],
   ["Start over", pauseAfterThreeSeconds, "1:30", "1:28"],
 ]) {

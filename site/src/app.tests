@@ -1,10 +1,9 @@
 import test_tabs { BoundingBox, BrowserTab, css, open_tab, role, wait }
 import ./art/camera { Camera, bend }
-import ./harvest_report { idle_through_a_day }
-import ./testing/playing { advice_shown, open_game, open_menu, store }
 import ./rules/day { Day }
 import ./rules/hills { Hill }
 import ./rules/season { after_catching }
+import ./testing/playing { advice_shown, idle_through_a_day, open_game, open_menu, store }
 
 with test_tabs
 

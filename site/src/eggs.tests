@@ -1,8 +1,7 @@
 import test_tabs { BrowserTab, css, wait }
-import ./art/board { read_board }
-import ./harvest_report { idle_through_a_day }
-import ./testing/playing { call_home_at_once, open_evening, reading, reopen }
 import ./rules/season { after_catching, with_two_out }
+import ./testing/board_reader { read_board }
+import ./testing/playing { call_home_at_once, idle_through_a_day, open_evening, reading, reopen }
 
 with test_tabs
 

@@ -1,11 +1,10 @@
-import test_tabs { BrowserTab, css }
-import ./art/plants { colors_of_a_patch, is_gold }
-import ./report { colors_in, flowers_of, is_purple }
+import test_tabs { css }
 import ./rules/crop { Rice }
 import ./rules/harvest { fair_crop }
 import ./rules/hills { Hill }
 import ./rules/season { after_catching, fourth_evening, with_crop }
-import ./testing/playing { call_home_at_once, open_evening, reopen, store, title_shown }
+import ./testing/playing { idle_through_a_day, open_evening, reopen, store, title_shown }
+import ./testing/terrace_pictures { colors_in, colors_of_a_patch, flowers_of, is_gold, is_purple }
 
 with test_tabs
 
@@ -44,11 +43,6 @@ pub fn nearly_ripe(stages: [Int]) -> Season {
   })
 
   with_crop(season, Crop { ..season.crop, rice })
-}
-
-pub fn idle_through_a_day(tab: BrowserTab) {
-  tab.click("Next day")
-  call_home_at_once(tab)
 }
 
 test "a later harvest of 70% leaves the best at 80%, even if the first was never looked at" {

@@ -1,4 +1,4 @@
-import test_tabs { BrowserTab, TestColor, css, open_blank_tab, role, wait }
+import test_tabs { BrowserTab, TestColor, css, role, wait }
 import ./rules/vector { Vector }
 import ./testing/playing { canvas, hold, open_game, open_menu, point_at, reading }
 import ./testing/shots { color_over, keeper_is_at }
@@ -39,10 +39,7 @@ test "the day behind the menu starts over when it ends, and wins the player noth
 }
 
 test "for someone who prefers less motion, the day behind the menu stands still" {
-  tab = open_blank_tab()
-  tab.set_reduced_motion(true)
-  tab.set_frame_rate(4)
-  tab.visit("/")
+  tab = open_menu(has_less_motion: true)
   before = tab.name_of(canvas)
   always(() => tab.name_of(canvas) == before, () => wait(30s))
   tab.click("Open the gate")
@@ -50,19 +47,9 @@ test "for someone who prefers less motion, the day behind the menu stands still"
   expect reading(tab, "clock") == "1:29"
 }
 
-fn open_game_with_less_motion() -> BrowserTab {
-  tab = open_blank_tab()
-  tab.set_reduced_motion(true)
-  tab.resize(1280, 800)
-  tab.set_frame_rate(4)
-  tab.visit("/")
-  tab.click("Open the gate")
-  tab
-}
-
 // The still day behind the menu is twelve seconds old.
 test "the menu's still day is painted, however old the day that was left for it" {
-  tab = open_game_with_less_motion()
+  tab = open_game(has_less_motion: true)
   hold(tab, "down", each(11750ms, 12s, 12250ms))
   expect keeper_is_at(tab, 500, 720)
   tab.press("p")
@@ -78,7 +65,7 @@ fn colors_past_the_flag(tab: BrowserTab) -> List<TestColor> {
 
 test "on every screen where the day stands still, the picture is what a fresh painting gives" {
   set_time_limit(2m)
-  tab = open_game_with_less_motion()
+  tab = open_game(has_less_motion: true)
   point_at(tab, 1100.0, 580.0)
   wait(12s)
   buttons = each("Pause", "Pause, Menu", "Pause, Menu, Heron Hill", "Call home")

@@ -1,12 +1,9 @@
-import test_tabs { BrowserTab, TestColor, becomes_true, css, role, wait }
-import ./art/camera { bend }
-import ./art/plants { plant_places }
-import ./art/snapshots { view_of }
+import test_tabs { BrowserTab, becomes_true, css, role, wait }
 import ./rules/hills { Hill }
-import ./rules/vector { Vector }
 import ./testing/playing {
-  call_home_at_once, canvas, lead_into_the_rice, open_game, open_menu, point_at, reading,
+  call_home_at_once, lead_into_the_rice, open_game, open_menu, point_at, reading,
 }
+import ./testing/terrace_pictures { colors_in, flowers_of, is_purple, is_straw, roots_of }
 import ./testing/twin { Twin, way_round }
 
 with test_tabs
@@ -66,29 +63,6 @@ test "the roll call names each duck once, and its figures agree with the terrace
     "{out.size} ducks still out",
   ]
 }
-
-// The colors at these places in the picture of a terrace, either "before" or "after".
-pub fn colors_in(tab: BrowserTab, terrace: Plot, time: Str, places: [Vector]) -> List<TestColor> {
-  (picture, view) = (role(:img, "{terrace.name} {time}"), view_of(terrace))
-  zoom = tab.bounding_box(picture).width / view.width()
-  places.map(place => {
-    point = (bend(place) - view.at(0.0, 0.0)) * zoom
-    tab.color_at(picture, point.x, point.y)
-  })
-}
-
-pub fn flowers_of(crop: Crop) -> List<Vector> {
-  crop.weeds.map(weed => weed.at - Vector { y: 1.0 })
-}
-
-pub fn roots_of(crop: Crop) -> List<Vector> {
-  crop.rice.flat_map(plant_places).map(place => place + Vector { x: -7.0, y: 3.0 })
-}
-
-pub fn is_purple(color: TestColor) -> Bool { color.b > color.g + 15 and color.r > color.g }
-
-// This is the mud and straw of a flattened plant, and not a snail's orange or cream.
-pub fn is_straw(color: TestColor) -> Bool { 20 <= color.r - color.g <= 30 and 60 <= color.b <= 110 }
 
 test "the pictures of a terrace show the weeds and the flattened rice that its figures give" {
   set_time_limit(2m)

@@ -1,15 +1,15 @@
 import json
 import test_tabs { BrowserTab, css, role, wait }
-import ./harvest_report { idle_through_a_day, nearly_ripe }
-import ./report { is_purple }
+import ./harvest_report { nearly_ripe }
 import ./rules/save { Save }
 import ./rules/season { Season, after_catching, after_weeding, fourth_evening, tomorrow }
 import ./rules/vector { Vector }
 import ./testing/playing {
-  call_home_at_once, hold, lead_into_the_rice, open_evening, open_menu, reading, reopen, store,
-  title_shown,
+  call_home_at_once, hold, idle_through_a_day, lead_into_the_rice, open_evening, open_menu, reading,
+  reopen, store, title_shown,
 }
 import ./testing/shots { color_over, keeper_is_at }
+import ./testing/terrace_pictures { is_purple }
 
 with test_tabs
 

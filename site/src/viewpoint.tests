@@ -1,12 +1,12 @@
 // The closer view on an upright phone, as it comes out on the canvas.
 import test_tabs { BrowserTab, TestColor, wait }
-import ./report { colors_in, flowers_of, is_purple }
 import ./rules/day { Day }
 import ./rules/hills { Hill }
 import ./rules/tally { crop_in }
 import ./rules/vector { Vector }
 import ./testing/playing { canvas, flag_is_over, hold, open_game, open_menu, reading, title_shown }
 import ./testing/shots { Shot, close_shot, color_over, keeper_is_at, temper_by_color, whole_shot }
+import ./testing/terrace_pictures { colors_in, flowers_of, is_purple }
 import ./testing/twin { Twin, twin_on_phone }
 
 with test_tabs

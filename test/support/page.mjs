@@ -176,6 +176,13 @@ class Page {
     }
   }
 
+  // Starts a day with this button, calls home at once, and waits for its report.
+  async finishDay(start) {
+    await this.choose(start)
+    await this.choose("Call home")
+    await this.play(3)
+  }
+
   pointAt(x, y) { return this.mouse("mouseMoved", x, y) }
 
   // These two take points of the screen, which DevTools would otherwise zoom with the page.

@@ -1,24 +1,10 @@
-import test_tabs { BrowserTab, TestColor }
-import ../testing/playing { open_evening }
-import ../report { colors_in }
+import test_tabs { TestColor }
 import ../rules/hills { Hill }
-import ../rules/hillside { Plot }
 import ../rules/season { after_catching, fourth_evening, with_crop }
+import ../testing/playing { open_evening }
+import ../testing/terrace_pictures { colors_of_a_patch, is_gold, is_leaf }
 
 with test_tabs
-
-// The colors all over the first patch in a terrace's lower row.
-pub fn colors_of_a_patch(tab: BrowserTab, terrace: Plot, time: Str) -> List<TestColor> {
-  corner = terrace.water().at(0.0, 0.76) + Vector { x: 4.0, y: -26.0 }
-  places =
-    List.filled_by(400, step => corner + Vector { x: F64(step % 20), y: F64(step / 20) } * 2.0)
-  colors_in(tab, terrace, time, places)
-}
-
-// The water is about as blue as it's green.
-pub fn is_leaf(color: TestColor) -> Bool { color.g > color.b + 30 }
-
-pub fn is_gold(color: TestColor) -> Bool { color.r > 240 and color.g > 190 and color.b < 90 }
 
 fn is_unripe_ear(color: TestColor) -> Bool {
   color.g > 230 and color.g > color.r > 210 and color.b > 150

@@ -10,9 +10,14 @@ import ../rules/vector { Vector }
 pub const canvas = css("#stage")
 
 // In a window of this size, one unit of the picture is one pixel.
-pub fn open_menu(has_touch: Bool = false, frame_rate: Int = 4) -> BrowserTab {
+pub fn open_menu(
+  has_touch: Bool = false,
+  has_less_motion: Bool = false,
+  frame_rate: Int = 4,
+) -> BrowserTab {
   tab = open_blank_tab()
   if has_touch { tab.add_touch_screen() }
+  if has_less_motion { tab.set_reduced_motion(true) }
   tab.resize(1280, 800)
   tab.set_frame_rate(frame_rate)
   tab.visit("/")
@@ -20,8 +25,8 @@ pub fn open_menu(has_touch: Bool = false, frame_rate: Int = 4) -> BrowserTab {
 }
 
 // Starts on Grandmother's Steps, where the keeper stands at (500, 580).
-pub fn open_game(has_touch: Bool = false) -> BrowserTab {
-  tab = open_menu(has_touch: has_touch)
+pub fn open_game(has_touch: Bool = false, has_less_motion: Bool = false) -> BrowserTab {
+  tab = open_menu(has_touch: has_touch, has_less_motion: has_less_motion)
   tab.click("Open the gate")
   tab
 }
@@ -75,6 +80,12 @@ pub fn reopen(tab: BrowserTab, hill: Hill = :steps) {
 pub fn call_home_at_once(tab: BrowserTab) {
   tab.click("Call home")
   wait(3s)
+}
+
+// Goes from one evening of a season to the next.
+pub fn idle_through_a_day(tab: BrowserTab) {
+  tab.click("Next day")
+  call_home_at_once(tab)
 }
 
 pub fn title_shown(tab: BrowserTab) -> Text { tab.texts(css("h1")).join("|") }
