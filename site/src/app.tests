@@ -2,8 +2,8 @@ import test_tabs { BoundingBox, BrowserTab, css, open_tab, role, wait }
 import ./art/camera { Camera, bend }
 import ./rules/day { Day }
 import ./rules/hills { Hill }
-import ./rules/season { after_catching }
 import ./testing/playing { advice_shown, idle_through_a_day, open_game, open_menu, store }
+import ./testing/samples { idle_evening }
 
 with test_tabs
 
@@ -134,7 +134,7 @@ test "on a phone or a laptop, a menu that's full of saves fits, and so do a seas
   tab = open_menu(has_touch: width < 1000)
   tab.resize(width, height)
   tab.store(:local, "harvests", `{"by_hill":{"steps":100,"heron":100,"clouds":100}}`)
-  for hill in Hill.all { store(tab, after_catching(none, 40, hill: hill)) }
+  for hill in Hill.all { store(tab, idle_evening(snails: 40, hill: hill)) }
   tab.reload()
   for button in ["Open the gate", "Continue", "New season"] {
     box = tab.bounding_box(button)

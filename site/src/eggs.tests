@@ -1,21 +1,21 @@
 import test_tabs { BrowserTab, css, wait }
-import ./rules/season { after_catching, with_two_out }
 import ./testing/board_reader { read_board }
 import ./testing/playing { call_home_at_once, idle_through_a_day, open_evening, reading, reopen }
+import ./testing/samples { after_idling, idle_evening, with_two_out }
 
 with test_tabs
 
 fn eggs_shown(tab: BrowserTab) -> Text { tab.texts(css("#eggs b")).join("|") }
 
 test "19 snails earn no egg" {
-  tab = open_evening(after_catching(none, 19))
+  tab = open_evening(idle_evening(snails: 19))
   expect eggs_shown(tab) == "0 eggs" and tab.is_disabled("Hatch an egg")
   expect tab.has_text(css("#eggs"), "19 snails caught this season")
 }
 
 test "of three eggs, two hatch tonight however often the page is reopened, and one tomorrow" {
   set_time_limit(2m)
-  tab = open_evening(after_catching(after_catching(none, 19), 43))
+  tab = open_evening(after_idling(idle_evening(snails: 19), snails: 43))
   for eggs in ["3 eggs", "2 eggs"] {
     expect eggs_shown(tab) == eggs
     tab.click("Hatch an egg")
@@ -42,7 +42,7 @@ test "of three eggs, two hatch tonight however often the page is reopened, and o
 
 test "two eggs on each of four evenings make 32 ducks, who all go out and are all counted home" {
   set_time_limit(2m)
-  tab = open_evening(after_catching(none, 200, hill: :clouds))
+  tab = open_evening(idle_evening(snails: 200, hill: :clouds))
   for evening in 1..=4 {
     if evening > 1 { call_home_at_once(tab) }
     tab.click("Hatch an egg")
@@ -68,7 +68,7 @@ fn end_of_note(tab: BrowserTab) -> Text {
 
 test "the note says whether an egg can be hatched, and if not, why" {
   set_time_limit(2m)
-  tab = open_evening(after_catching(none, 60))
+  tab = open_evening(idle_evening(snails: 60))
   expect end_of_note(tab) == "You may hatch up to 2 an evening, and the rest keep."
   for _ in 0..2 { tab.click("Hatch an egg") }
   expect eggs_shown(tab) == "1 egg" and end_of_note(tab) == "Only 2 can hatch in an evening."
@@ -77,6 +77,7 @@ test "the note says whether an egg can be hatched, and if not, why" {
 }
 
 test "the note says so if there's no egg, or if a duck is still out" {
-  expect end_of_note(open_evening(after_catching(none, 0))) == "There’s none to hatch."
+  set_time_limit(2m)
+  expect end_of_note(open_evening(idle_evening())) == "There’s none to hatch."
   expect end_of_note(open_evening(with_two_out())) == "None can hatch unless every duck is home."
 }

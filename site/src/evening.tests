@@ -1,10 +1,11 @@
 import test_tabs { css }
 import ./rules/crop { Crop }
 import ./rules/rice { Patch }
-import ./rules/season { after_weeding, tomorrow, with_crop, with_two_out }
+import ./rules/season { with_crop }
 import ./testing/playing {
   call_home_at_once, open_evening, open_menu, reading, reopen, store, title_shown,
 }
+import ./testing/samples { after_weeding, tomorrow, with_two_out }
 import ./testing/shots { color_over, read_ring, temper_by_color }
 import ./testing/terrace_pictures {
   colors_in, colors_of_a_patch, flowers_of, is_leaf, is_purple, is_straw, roots_of,

@@ -1,19 +1,15 @@
 import test_tabs { css }
-import ./rules/crop { Rice }
-import ./rules/harvest { fair_crop }
 import ./rules/hills { Hill }
-import ./rules/season { after_catching, fourth_evening, with_crop }
+import ./rules/season { with_crop }
 import ./testing/playing { idle_through_a_day, open_evening, reopen, store, title_shown }
+import ./testing/samples { fair_crop, idle_evening, nearly_ripe }
 import ./testing/terrace_pictures { colors_in, colors_of_a_patch, flowers_of, is_gold, is_purple }
 
 with test_tabs
 
 test "the harvest gives each terrace's yield, and its first dawn beside its last evening" {
   set_time_limit(2m)
-  tab = open_evening(with_crop(after_catching(fourth_evening(), 0), Crop {
-    ..fair_crop(),
-    weeds: [],
-  }))
+  tab = open_evening(with_crop(idle_evening(date: 5), Crop { ..fair_crop(), weeds: [] }))
 
   tab.click("See the harvest")
   expect title_shown(tab) == "A harvest of 80% ★★☆"
@@ -32,17 +28,6 @@ test "the harvest gives each terrace's yield, and its first dawn beside its last
   expect colors_in(tab, shrine, "after", first_weeds).count(is_purple) == 0
   expect colors_of_a_patch(tab, shrine, "before").count(is_gold) == 0
   expect colors_of_a_patch(tab, shrine, "after").count(is_gold) > 10
-}
-
-// A fourth evening with all of the rice standing, at these stages in the four terraces.
-pub fn nearly_ripe(stages: [Int]) -> Season {
-  season = fourth_evening()
-  rice = season.crop.rice.map(rice => {
-    terrace = season.hill.hillside().terraces().find_where(terrace => terrace.covers(rice.at))
-    Rice { ..rice, stage: stages[terrace else panic("no terrace")] }
-  })
-
-  with_crop(season, Crop { ..season.crop, rice })
 }
 
 test "a later harvest of 70% leaves the best at 80%, even if the first was never looked at" {

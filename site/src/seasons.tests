@@ -1,20 +1,20 @@
 import json
 import test_tabs { BrowserTab, css, role, wait }
-import ./harvest_report { nearly_ripe }
 import ./rules/save { Save }
-import ./rules/season { Season, after_catching, after_weeding, fourth_evening, tomorrow }
+import ./rules/season { Season }
 import ./rules/vector { Vector }
 import ./testing/playing {
   call_home_at_once, hold, idle_through_a_day, lead_into_the_rice, open_evening, open_menu, reading,
   reopen, store, title_shown,
 }
+import ./testing/samples { after_weeding, idle_evening, nearly_ripe, tomorrow }
 import ./testing/shots { color_over, keeper_is_at }
 import ./testing/terrace_pictures { is_purple }
 
 with test_tabs
 
 test "an unfinished season is replaced only after a yes" {
-  tab = open_evening(after_catching(none, 0))
+  tab = open_evening(idle_evening())
   tab.click("Menu")
   saved = tab.stored(:local, "season-steps")
   tab.click("New season")
@@ -33,7 +33,7 @@ test "an unfinished season is replaced only after a yes" {
 }
 
 test "Enter that's held down on New season doesn't answer the question" {
-  tab = open_evening(after_catching(none, 0))
+  tab = open_evening(idle_evening())
   tab.click("Menu")
   saved = tab.stored(:local, "season-steps")
   tab.focus("New season")
@@ -102,7 +102,7 @@ test "a page that's reopened every evening saves the same season as one that pla
   set_time_limit(4m)
   var saves = List<Text?>()
   for is_reopened in [false, true] {
-    tab = open_evening(after_catching(none, 20))
+    tab = open_evening(idle_evening(snails: 20))
     tab.click("Hatch an egg")
     for _ in 0..2 {
       if is_reopened { reopen(tab) }
@@ -133,7 +133,7 @@ test "an old best day outlasts a whole season, and a save of nonsense costs only
   set_time_limit(2m)
   tab = open_menu()
   tab.store(:local, "bests", best_day)
-  store(tab, after_catching(none, 0, hill: :heron))
+  store(tab, idle_evening(hill: :heron))
   tab.reload()
   expect shows_best_day(tab)
   tab.click("New season")
@@ -156,7 +156,7 @@ const failure = "This browser couldn’t save your season. It will last until yo
 
 test "if saving fails, each report says so, and the season goes on to its harvest" {
   set_time_limit(2m)
-  tab = open_evening(after_catching(none, 20))
+  tab = open_evening(idle_evening(snails: 20))
   tab.set_storage_full(true)
   tab.click("Hatch an egg")
   expect tab.texts(role(:alert)) == [failure]
@@ -175,7 +175,7 @@ test "if saving fails, each report says so, and the season goes on to its harves
 
 test "a season that couldn't replace the saved one is played on, and saved once there's room" {
   set_time_limit(2m)
-  tab = open_evening(fourth_evening())
+  tab = open_evening(idle_evening(date: 4))
   tab.set_storage_full(true)
   tab.click("Menu")
   tab.click("New season")
@@ -191,7 +191,7 @@ test "a season that couldn't replace the saved one is played on, and saved once 
 
 test "two tabs that play the same day count it once, and share their eggs" {
   set_time_limit(2m)
-  first = open_evening(after_catching(none, 60))
+  first = open_evening(idle_evening(snails: 60))
   second = open_menu()
   second.click("Continue")
   first.click("Next day")
@@ -210,7 +210,7 @@ test "two tabs that play the same day count it once, and share their eggs" {
 }
 
 test "a save that's spoiled in mid-day is written afresh that evening" {
-  tab = open_evening(after_catching(none, 0))
+  tab = open_evening(idle_evening())
   tab.click("Next day")
   tab.store(:local, "season-steps", "quack", is_heard: each(true, false))
   call_home_at_once(tab)
@@ -219,7 +219,7 @@ test "a save that's spoiled in mid-day is written afresh that evening" {
 }
 
 test "a day whose season another tab has replaced says so, and leads to the menu" {
-  tab = open_evening(after_catching(none, 0))
+  tab = open_evening(idle_evening())
   tab.click("Next day")
   tab.store(:local, "season-steps", json.encode(Save {}), is_heard: each(true, false))
   call_home_at_once(tab)

@@ -1,7 +1,7 @@
 import ../rules/day { Controls }
 import ../rules/old_hand
-import ../rules/season { sleeping_out, tomorrow }
 import ../rules/vector { Vector }
+import ../testing/samples { sleeping_out, tomorrow }
 
 const eight: List<Int> = [0, 1, 2, 3, 4, 5, 6, 7]
 

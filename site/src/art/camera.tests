@@ -1,6 +1,6 @@
 import ../rules/hills { Hill }
 
-// Where a place on the hillside is in the window.
+// Where a place on the hillside is in the window. It's shared from here, since the zoom is private.
 pub fn window_point(camera: Camera, place: Vector) -> Vector {
   (bend(place) - camera.view().at(0.0, 0.0)) * camera.zoom()
 }

@@ -1,7 +1,7 @@
 import test_tabs { BrowserTab, TestColor, wait }
 import ../rules/hills { Hill }
-import ../rules/season { after_weeding }
 import ../testing/playing { open_menu }
+import ../testing/samples { after_weeding }
 import ../testing/shots { color_over }
 import ../testing/twin { twin_after }
 

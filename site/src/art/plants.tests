@@ -1,7 +1,8 @@
 import test_tabs { TestColor }
 import ../rules/hills { Hill }
-import ../rules/season { after_catching, fourth_evening, with_crop }
+import ../rules/season { with_crop }
 import ../testing/playing { open_evening }
+import ../testing/samples { idle_evening }
 import ../testing/terrace_pictures { colors_of_a_patch, is_gold, is_leaf }
 
 with test_tabs
@@ -12,7 +13,7 @@ fn is_unripe_ear(color: TestColor) -> Bool {
 
 test "rice fills out at each stage, comes into ear at the fourth, and is golden at the fifth" {
   set_time_limit(2m)
-  season = after_catching(fourth_evening(), 0)
+  season = idle_evening(date: 5)
   shrine = Hill.steps.hillside().plots[0]
   var patches = List<List<TestColor>>()
   for stage in 0..=5 {

@@ -1,9 +1,9 @@
 import test_tabs { BrowserTab }
 import ../rules/duck { Duck, Temper }
-import ../rules/season { sleeping_out }
 import ../rules/steering
 import ../rules/vector { Vector }
 import ../testing/playing { canvas }
+import ../testing/samples { sleeping_out }
 import ../testing/shots { color_over, temper_by_color }
 import ../testing/twin { Twin, twin_after }
 import ./bubbles { thinkers_in }

@@ -1,8 +1,8 @@
 import test_tabs { BrowserTab }
 import ../rules/hills { Hill }
 import ../rules/hillside { Plot }
-import ../rules/season { sleeping_out }
 import ../rules/tally { crop_in }
+import ../testing/samples { sleeping_out }
 import ../testing/shots { Paint, Shot, close_shot, laptop_shot, paint_of, read_ring, whole_shot }
 import ../testing/twin { Twin, twin_after, twin_on_phone, way_round }
 import ./camera { bend }

@@ -14,6 +14,8 @@ fn let_out(size: Size) -> Flock {
   flock
 }
 
+// Only this module may build a flock, so testing/samples.tests does it through the next two.
+
 // A whole flock of which just the ducks with these names are out, side by side from `place`. They
 // have seen the snails that are there.
 pub fn with_strays(flock: Flock, names: [Str], place: Vector, crop: Crop) -> Flock {

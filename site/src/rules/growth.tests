@@ -1,19 +1,8 @@
+import ../testing/samples { weeded_to }
 import ./hills { Hill }
 import ./tally { crop_in }
 
 const steps = Hill.steps.hillside()
-
-// Eats all but the first few weeds in each terrace.
-pub fn weeded_to(crop: Crop, hillside: Hillside, left: [Int]) -> Crop {
-  var weeds = List<Weed>()
-  for index, terrace in hillside.terraces() {
-    for place, weed in crop_in(terrace, crop).weeds {
-      weeds.push(if place < left[index] { weed } else { Weed { ..weed, eaten_at: 0 } })
-    }
-  }
-
-  Crop { ..crop, weeds }
-}
 
 test "rice grows where five weeds or fewer are left, and each weed that's left sprouts another" {
   evening = grown(weeded_to(Crop(steps), steps, [0, 5, 6, 16]), steps)

@@ -1,22 +1,7 @@
-import ./crop { Rice }
-import ./rice { Patch }
+import ../testing/samples { fair_crop }
 import ./tally { crop_in }
 
 const steps = Hill.steps.hillside()
-
-// Grandmother's Steps, with 70, 56, 50 and 80 plants standing, at stages 5, 4, 5 and 3.
-pub fn fair_crop() -> Crop {
-  var crop = Crop { ..Crop(steps), rice: [] }
-  for index, terrace in steps.terraces() {
-    (trampled, stage) = ([1, 0, 3, 0][index], [5, 4, 5, 3][index])
-    for place, rice in crop_in(terrace, Crop(steps)).rice {
-      patch = Patch(standing: if place < trampled { 2 } else { 4 })
-      crop.rice.push(Rice { at: rice.at, patch, stage })
-    }
-  }
-
-  crop
-}
 
 test "each terrace yields its standing plants times its stage" {
   crop = fair_crop()

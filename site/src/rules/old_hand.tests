@@ -1,5 +1,6 @@
+import ../testing/samples { after }
 import ./harvest { stars_for, yield_of }
-import ./season { Season, after, dawn_after }
+import ./season { Season, dawn_after }
 import ./tally { score_of }
 
 test "three stars can be won on every hillside" {
@@ -9,7 +10,7 @@ test "three stars can be won on every hillside" {
 }
 
 // The season after the old hand has worked its next day.
-pub fn after_working(season: Season?, hill: Hill) -> Season {
+fn after_working(season: Season?, hill: Hill) -> Season {
   var day = Day.from(dawn_after(season, hill) else panic("the season is over"))
   while day.phase() != :night { work(edit day) }
   after(season, day)

@@ -1,10 +1,10 @@
-import ./day { Controls }
-import ./old_hand
-import ./season { after, after_catching, day_left_out, tomorrow }
-import ./vector { Spot, Vector }
+import ../testing/samples { after, day_left_out, idle_evening, tomorrow }
 import ./dawn { Dawn }
-import ./flock { Flock }
+import ./day { Controls }
 import ./duck { Temper }
+import ./flock { Flock }
+import ./old_hand
+import ./vector { Spot, Vector }
 
 fn reopened(save: Save, hill: Hill) -> Save {
   read_save(hill, json.encode(save)) else panic("unreadable")
@@ -61,7 +61,7 @@ test "any season reads back as it was saved, and its nights cost no plant, duck 
 }
 
 test "a save that's nonsense, or that doesn't fit its hillside, can't be read" {
-  first = after_catching(none, 20)
+  first = idle_evening(snails: 20)
   text = json.encode(Save { season: after(first, day_left_out(tomorrow(first))) })
   expect read_save(:steps, text) is not none and read_save(:heron, text) is none
   for nonsense in ["", "ducks", "[]", `{"season":7}`, `{"season":{}}`, text[..text.size - 1]] {

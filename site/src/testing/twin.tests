@@ -5,10 +5,11 @@ import ../art/camera { Camera, bend, unbend }
 import ../rules/day { Controls, Day }
 import ../rules/hills { Hill }
 import ../rules/route { walk_toward }
-import ../rules/season { Season, tomorrow }
+import ../rules/season { Season }
 import ../rules/tally { crop_in }
 import ../rules/vector { Vector }
 import ./playing { canvas, hold, open_evening, open_menu, reading }
+import ./samples { tomorrow }
 
 // Each step in Chromium is slow, so the tab lags behind until there's something to do or to see.
 pub type Twin {
