@@ -1,9 +1,10 @@
 // What the mouse, the fingers and a pen are doing. A pen that's on the screen counts as a finger.
 //
-// The flag's aim comes from `target` alone, which changes in three ways:
+// The flag's aim comes from `target` alone, which a day opens without. It changes in three ways:
 // - A pointer takes it by pressing or moving on the picture, if it's the leading finger, the mouse,
 //   or a pen that hovers while no finger leads.
-// - It's left on the hillside when that pointer lifts or leaves the picture, or at a pause.
+// - It's left on the hillside when the finger lifts or the pointer leaves the picture, and at a
+//   pause.
 // - After a pause, the `hoverer` takes it up again.
 import ./art/camera { Camera, Pinch }
 import ./rules/vector { Vector }

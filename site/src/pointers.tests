@@ -163,6 +163,17 @@ test "a flapping pen doesn't move the flag, however lightly it's pressed" {
 }
 
 test "a finger or a pen that's still down after a pause does nothing" {
+  tool = each(Tool.index, Tool.pen)
+  var pointers = Pointers()
+  pointers.put_down(tool, long_terrace)
+  pointers.let_go(laptop)
+  pointers.resume(laptop.width, laptop.height, laptop)
+  resumed = copy pointers
+  pointers.drag(tool, frog_terrace)
+  expect pointers == resumed and pointers.aim(laptop) == as_aimed(long_terrace)
+}
+
+test "a finger or a pen that came down before the day began does nothing" {
   var pointers = Pointers()
   pointers.drag(each(Tool.index, Tool.pen), frog_terrace)
   expect pointers == Pointers()
