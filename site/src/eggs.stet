@@ -1,6 +1,6 @@
 // The eggs that a season has earned, and the button that hatches one.
 import icons { Icon }
-import ./pictures { DuckPicture }
+import ./pictures { Picture }
 import ./rules/season { Obstacle, Season, most_hatchlings, snails_per_egg }
 import ./seasons
 
@@ -22,7 +22,7 @@ pub view Eggs(season: Season) {
     if season.hatchlings > 0 {
       <ul>
         for duck in season.new_ducks() key duck.number {
-          <li><DuckPicture temper={duck.temper}/>"{duck.name()} joins the flock at dawn."</li>
+          <li><Picture subject={:duck(duck.temper)}/>"{duck.name()} joins the flock at dawn."</li>
         }
       </ul>
     }

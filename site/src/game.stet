@@ -1,6 +1,7 @@
 // The state of the game, and the loop that runs it.
 import storage
 import ./art/bubbles { Bubbles }
+import ./graphics
 import ./input
 import ./rules/bests { Bests }
 import ./rules/cues { counts_of, cues_between }
@@ -13,7 +14,6 @@ import ./rules/tally { score_of }
 import ./rules/ticker { Ticker }
 import ./seasons
 import ./sounds
-import ./stage
 import ./viewpoint
 
 // A single day ends in its report, and a season's day in an evening.
@@ -42,7 +42,7 @@ pub var was_day_refused = false
 var prefers_stillness = Window.matches_media("(prefers-reduced-motion: reduce)")
 
 // A day that's being played waits for as long as a warning could go unseen.
-pub live can_be_seen = viewpoint.pinch is none and stage.can_be_painted
+pub live can_be_seen = viewpoint.pinch is none and graphics.can_paint_the_day
 
 pub fn show_menu(hill: Hill) { begin(old_hand.day_under_way(hill), :menu) }
 

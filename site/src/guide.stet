@@ -1,6 +1,6 @@
 // How to play, as it's shown in the menu and during a pause.
 import widgets/shortcuts { KeyCaps }
-import ./pictures { DuckPicture, SnailPicture, WeedPicture }
+import ./pictures { Picture }
 import ./rules/duck { Temper }
 import ./rules/growth { most_weeds_to_grow }
 import ./rules/rice { crowd_size }
@@ -35,16 +35,16 @@ pub view Controls() {
 pub view FieldNotes() {
   <ul class="tempers">
     for temper in Temper.all {
-      <li><DuckPicture temper={temper}/><small>{habit_of(temper)}</small></li>
+      <li><Picture subject={:duck(temper)}/><small>{habit_of(temper)}</small></li>
     }
   </ul>
   <p class="note">
-    <WeedPicture/>
+    <Picture subject={:weed} label="A weed"/>
     "Weeds choke the rice, so lead the ducks to them. "
     "In a season, a terrace grows if {most_weeds_to_grow} or fewer are left."
   </p>
   <p class="note">
-    <SnailPicture/>
+    <Picture subject={:snail} label="A snail"/>
     "Ducks sneak back to snails that they’ve seen, unless the flag stays close. "
     "In a season, {snails_per_egg} earn an egg."
   </p>

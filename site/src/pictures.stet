@@ -1,68 +1,32 @@
 // Small pictures that sit among the page's words.
 import browser
-import ./art/snapshots
-import ./rules/crop { Crop }
-import ./rules/duck { Temper }
-import ./rules/hillside { Plot }
+import ./art/snapshots { Subject }
+import ./graphics { canvas_watch }
 
-// A canvas comes back blank from a reset of the browser's graphics.
-fn keep_painted(canvas: HTMLCanvasElement, paint: fn()) {
-  loop {
-    paint()
-    _ = await canvas.next_contextrestored()
-  }
-}
-
-pub view TerracePicture(terrace: Plot, crop: Crop, label: Str) {
-  var mounted: HTMLCanvasElement? = none
+// One that has no label is only an ornament, which a screen reader passes over.
+pub view Picture(subject: Subject, label: Text? = none) {
+  live surface = canvas_watch()
 
   task paint {
-    run while @mounted is some(canvas)
+    run while @surface.canvas is some(canvas)
 
-    // Another tab can change the crop while this is showing.
-    restart on crop
+    // Another tab can change a terrace's crop while its picture is showing.
+    restart on subject, @surface.restorations
 
-    await keep_painted(canvas, () => snapshots.paint_terrace(canvas, terrace, crop))
+    snapshots.paint(canvas, subject)
   }
 
+  (width, height) = subject.size()
+
   <canvas
-    width={snapshots.terrace_width}
-    height={snapshots.terrace_height}
-    role="img"
+    class.duck={subject is :duck(_)}
+    class.find={subject is :weed | :snail}
+    width={width}
+    height={height}
+    role={if label is none { none } else { "img" }}
     aria-label={label}
-    on.mount={@mounted = element}
-  ></canvas>
-}
-
-pub view DuckPicture(temper: Temper) {
-  <canvas
-    class="duck"
-    width="108"
-    height="108"
-    aria-hidden="true"
-    on.mount={await keep_painted(element, () => snapshots.paint_duck(element, temper))}
-  ></canvas>
-}
-
-pub view WeedPicture() {
-  <canvas
-    class="find"
-    width="108"
-    height="108"
-    role="img"
-    aria-label="A weed"
-    on.mount={await keep_painted(element, () => snapshots.paint_weed(element))}
-  ></canvas>
-}
-
-pub view SnailPicture() {
-  <canvas
-    class="find"
-    width="108"
-    height="108"
-    role="img"
-    aria-label="A snail"
-    on.mount={await keep_painted(element, () => snapshots.paint_snail(element))}
+    aria-hidden={if label is none { true } else { none }}
+    on.mount={@surface.watch(element)}
   ></canvas>
 }
 

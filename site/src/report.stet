@@ -1,7 +1,7 @@
 // The evening's report: the stars, the roll call, and each terrace before and after.
 import icons { Icon }
 import ./game
-import ./pictures { DuckPicture, Stars, TerracePicture }
+import ./pictures { Picture, Stars }
 import ./rules/crop { Crop }
 import ./rules/day { Day }
 import ./rules/duck { Duck }
@@ -118,7 +118,7 @@ view Roll(id: Literal, ducks: List<Duck>) {
   <ol id={id} class="roll">
     for place, duck in ducks key duck.number {
       <li style.animation-delay="{place * 60}ms">
-        <DuckPicture temper={duck.temper}/>
+        <Picture subject={:duck(duck.temper)}/>
         <b>{duck.name()}</b>
         <small>{duck.weeds_eaten.with_noun("weed", "weeds")}</small>
       </li>
@@ -144,11 +144,11 @@ pub view Comparison(
     <h2>{terrace.name}</h2>
     <p>children()</p>
     <figure>
-      <TerracePicture terrace={terrace} crop={before} label="{terrace.name} before"/>
+      <Picture subject={:terrace(terrace, before)} label="{terrace.name} before"/>
       <figcaption>{captions.0}</figcaption>
     </figure>
     <figure>
-      <TerracePicture terrace={terrace} crop={after} label="{terrace.name} after"/>
+      <Picture subject={:terrace(terrace, after)} label="{terrace.name} after"/>
       <figcaption>{captions.1}</figcaption>
     </figure>
   </section>

@@ -2,15 +2,9 @@
 import browser
 import ./art/scene
 import ./game
+import ./graphics
 import ./input
 import ./viewpoint
-
-// A reset of the browser's graphics takes each canvas away, and later gives it back blank.
-var is_canvas_lost = false
-var is_backdrop_lost = false
-var restorations = 0
-
-pub live can_be_painted = not @is_canvas_lost and not @is_backdrop_lost
 
 live lens = if game.screen is :playing | :paused { viewpoint.in_play } else { viewpoint.whole }
 
@@ -19,29 +13,21 @@ live whereabouts = match game.today.hillside.plot_at(game.today.flag.at) {
   none => "The flag is over dry land."
 }
 
-fn watch_for_resets(canvas: HTMLCanvasElement) {
-  canvas.on_contextlost(_ => @is_canvas_lost = true)
-  canvas.on_contextrestored(_ => {
-    @is_canvas_lost = false
-    @restorations += 1
-  })
-}
-
 pub view Stage() {
   live hill = game.today.hill
   live is_close = @lens.slide is not none
+  live restorations = graphics.foreground.restorations + graphics.backdrop.restorations
 
   task paint_frames {
+    run while graphics.foreground.canvas is some(canvas)
+
     // One backdrop does for wherever the view slides.
     restart on viewpoint.whole, @is_close, @hill, @restorations
 
     await next_draw()
-    canvas = document.element("canvas#stage")
     pen = canvas.get_context("2d") else return
     backdrop = scene.backdrop_for(@lens, game.today.hillside)
-    @is_backdrop_lost = false
-    backdrop.on_contextlost(_ => @is_backdrop_lost = true)
-    backdrop.on_contextrestored(_ => @restorations += 1)
+    graphics.backdrop.watch(backdrop)
     loop {
       aim = if game.screen == :playing { input.aim } else { none }
       scene.paint(pen, @lens, backdrop, game.today, game.snail_bubbles, aim)
@@ -60,7 +46,7 @@ pub view Stage() {
     tabindex="-1"
     role="img"
     aria-label="The rice terraces. {@whereabouts}"
-    on.mount={watch_for_resets(element)}
+    on.mount={graphics.foreground.watch(element)}
     on.pointerdown={input.press_pointer(event)}
     on.pointermove={input.move_on_picture(event)}
     on.pointerup={input.release_pointer(event)}

@@ -1,4 +1,4 @@
-// Still pictures, for the evening's report and the menu.
+// Still pictures, for the reports and the menu.
 import browser
 import ../rules/crop { Crop, Weed }
 import ../rules/duck { Temper }
@@ -11,8 +11,30 @@ import ./ducks
 import ./plants
 import ./terraces
 
-pub const terrace_width = 840
-pub const terrace_height = 360
+const terrace_width = 840
+const terrace_height = 360
+const portrait_side = 108
+
+pub type Subject = terrace(Plot, Crop) | duck(Temper) | weed | snail
+
+// The width and the height of its canvas, in pixels.
+pub fn Subject.size(self) -> (Int, Int) {
+  if self is :terrace(_, _) {
+    (terrace_width, terrace_height)
+  } else {
+    (portrait_side, portrait_side)
+  }
+}
+
+pub fn paint(canvas: HTMLCanvasElement, subject: Subject) {
+  pen = canvas.get_context("2d") else return
+  match subject {
+    :terrace(terrace, crop) => paint_terrace(pen, terrace, crop)
+    :duck(temper) => paint_duck(pen, temper)
+    :weed => paint_weed(pen)
+    :snail => paint_snail(pen)
+  }
+}
 
 // The part of the picture that just holds a terrace, in the shape of a snapshot.
 pub fn view_of(terrace: Plot) -> Area {
@@ -30,8 +52,7 @@ pub fn view_of(terrace: Plot) -> Area {
 fn span(values: [F64]) -> (F64, F64) { (values.min() else 0.0, values.max() else 0.0) }
 
 // Both pictures of a terrace are taken in daylight, so that only the crop differs.
-pub fn paint_terrace(canvas: HTMLCanvasElement, terrace: Plot, crop: Crop) {
-  pen = canvas.get_context("2d") else return
+fn paint_terrace(pen: Pen, terrace: Plot, crop: Crop) {
   view = view_of(terrace)
   frame(pen, view)
   pen.fill_style = "#5f9549"
@@ -40,21 +61,18 @@ pub fn paint_terrace(canvas: HTMLCanvasElement, terrace: Plot, crop: Crop) {
   plants.paint_still(pen, crop_in(terrace, crop))
 }
 
-pub fn paint_duck(canvas: HTMLCanvasElement, temper: Temper) {
-  pen = canvas.get_context("2d") else return
+fn paint_duck(pen: Pen, temper: Temper) {
   frame(pen, Area { left: -17.0, top: -27.0, right: 19.0, bottom: 9.0 })
   ducks.paint_portrait(pen, temper)
 }
 
-pub fn paint_weed(canvas: HTMLCanvasElement) {
-  pen = canvas.get_context("2d") else return
+fn paint_weed(pen: Pen) {
   weed = Weed { at: Vector {} }
   paint_puddle(pen, bend(weed.at), 13.0)
   plants.paint_weed(pen, weed, 0)
 }
 
-pub fn paint_snail(canvas: HTMLCanvasElement) {
-  pen = canvas.get_context("2d") else return
+fn paint_snail(pen: Pen) {
   paint_puddle(pen, Vector {}, 10.0)
   plants.paint_snail(pen, 0.0, 0.0)
 }
