@@ -1,5 +1,7 @@
 .waiting {
   position: fixed;
+  top: 0;
+  left: 0;
   display: grid;
   place-items: center;
   width: 100%;
