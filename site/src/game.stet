@@ -1,9 +1,8 @@
 // The state of the game, and the loop that runs it.
-import storage
 import ./art/bubbles { Bubbles }
+import ./best_scores
 import ./graphics
 import ./input
-import ./rules/bests { Bests }
 import ./rules/cues { counts_of, cues_between }
 import ./rules/dawn { Dawn }
 import ./rules/day { Day }
@@ -30,10 +29,7 @@ pub var snail_bubbles = Bubbles(@today)
 // How things stood at the last frame, from which to tell what should be heard.
 var last_counts = counts_of(@today)
 
-// Stet's notice of a failed save would stay over the next day's rings, so the report says it.
-live saved = storage.slot("bests", Bests {}, shows_notice: false)
-pub live best_days = @saved.value
-pub live has_failed_to_save = @saved.has_failed
+// Whether the single day that has just ended was the best on its hillside.
 pub var is_new_best = false
 
 // Whether the day that has just ended was left out of its season.
@@ -149,7 +145,6 @@ fn end_day() {
     return
   }
 
-  score = score_of(@today)
   @screen = :report
-  @is_new_best = @saved.change(it => it.offer(hill, score))
+  @is_new_best = best_scores.offer_day(hill, score_of(@today))
 }

@@ -1,4 +1,5 @@
 // The end of a season: its stars, each terrace's yield, and its first dawn beside its last evening.
+import ./best_scores
 import ./game
 import ./pictures { Stars }
 import ./report { Comparison, Sheet }
@@ -31,7 +32,7 @@ pub view HarvestReport(season: Season) {
       "The terraces yield {@harvest.part.with_commas()} of a possible {@harvest.whole.with_commas()}. "
       "One star takes {star_marks[0]}%, two take {star_marks[1]}% and three take {star_marks[2]}%."
     </p>
-    if seasons.best_harvests.on(season.hill) is some(best) {
+    if best_scores.harvest_on(season.hill) is some(best) {
       <p id="best">"Your best harvest here is {best}%."</p>
     }
     for terrace in @hillside.terraces() key terrace.name {

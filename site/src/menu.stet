@@ -1,5 +1,6 @@
 // The first screen, which explains the game and offers the hillsides.
 import widgets/dialog
+import ./best_scores
 import ./game
 import ./guide
 import ./pictures { Stars }
@@ -67,7 +68,7 @@ action ask_to_start_season(hill: Hill) {
 }
 
 view HillChoice(hill: Hill) {
-  live best = game.best_days.on(hill)
+  live best = best_scores.day_on(hill)
   live saved = seasons.on(hill)
 
   <button
@@ -85,7 +86,7 @@ view HillChoice(hill: Hill) {
     </span>
     <span class="line">
       if @saved is some(season) { <small class="season">{progress_of(season)}</small> }
-      if seasons.best_harvests.on(hill) is some(harvest) {
+      if best_scores.harvest_on(hill) is some(harvest) {
         <small class="harvest">
           "Best harvest {harvest}% " <Stars count={stars_for(harvest)}/>
         </small>

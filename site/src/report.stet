@@ -1,5 +1,6 @@
 // The evening's report: the stars, the roll call, and each terrace before and after.
 import icons { Icon }
+import ./best_scores
 import ./game
 import ./pictures { Picture, Stars }
 import ./rules/crop { Crop }
@@ -30,7 +31,7 @@ pub view Report(day: Day) {
       "{verdict(@score.stars())} " <Stars count={@score.stars()}/>
     }
     view choices() { <Choices day={day}/> }
-    if game.has_failed_to_save {
+    if best_scores.has_failed_to_save_days {
       <p role="alert">"This browser couldn’t save your stars. They’ll last until you leave."</p>
     }
     <Goals score={@score}/>
