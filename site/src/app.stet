@@ -1,13 +1,13 @@
 // A game in which the player leads a flock of ducks through rice terraces.
 import widgets/dialog
 import ./commands
+import ./day_report { DayReport }
 import ./evening { Evening }
 import ./game
 import ./hud { Hud }
 import ./input
 import ./menu { Menu }
 import ./pause { Pause }
-import ./report { Report }
 import ./stage { Stage }
 import ./waiting { Waiting }
 
@@ -29,7 +29,7 @@ view Page() {
     match game.screen {
       :menu => <Menu/>
       :playing | :paused => <Hud/>
-      :report => <Report day={game.today}/>
+      :report => <DayReport day={game.today}/>
       :evening | :harvest => <Evening hill={game.today.hill}/>
     }
     if game.screen == :playing and not game.can_be_seen { <Waiting/> }

@@ -2,7 +2,6 @@
 import ./eggs { Eggs }
 import ./game
 import ./harvest_report { HarvestReport }
-import ./report { Comparison, RollCall, Sheet, figures_for }
 import ./rules/crop { ripe_stage }
 import ./rules/dawn { season_days }
 import ./rules/growth { clean_terraces, is_clean, most_weeds_to_grow, weeds_left }
@@ -12,6 +11,7 @@ import ./rules/hillside { Plot }
 import ./rules/season { Season }
 import ./rules/tally { crop_in }
 import ./seasons
+import ./sheet { Comparison, RollCall, Sheet, figures_for }
 
 // Another tab may play on or start again while this one is showing, and this one follows it.
 pub view Evening(hill: Hill) {
@@ -21,7 +21,7 @@ pub view Evening(hill: Hill) {
     if game.screen == :harvest and season.is_over() {
       <HarvestReport season={season}/>
     } else {
-      <DayReport key={season.date} season={season}/>
+      <EveningReport key={season.date} season={season}/>
     }
   } else {
     <Sheet>
@@ -35,7 +35,7 @@ pub view Evening(hill: Hill) {
   }
 }
 
-view DayReport(season: Season) {
+view EveningReport(season: Season) {
   <Sheet>
     view caption() { <small>"Evening on {season.hill.title}"</small> }
     view title() { "Day {season.date} of {season_days}" }

@@ -2,12 +2,12 @@
 import ./best_scores
 import ./game
 import ./pictures { Stars }
-import ./report { Comparison, Sheet }
 import ./rules/crop { Crop }
 import ./rules/harvest { stage_of, star_marks, stars_for, yield_of }
 import ./rules/season { Season }
 import ./rules/tally { crop_in, rice_standing }
 import ./seasons
+import ./sheet { Comparison, Sheet }
 
 pub view HarvestReport(season: Season) {
   live harvest = yield_of(season.crop)

@@ -33,50 +33,13 @@ h2 {
   font-size: 1.2rem;
 }
 
-.badge {
-  margin-left: 8px;
-}
-
-ul, ol {
-  margin: 0 0 6px;
-  padding: 0;
-  list-style: none;
-}
-
-.goals {
-  display: grid;
-  grid-template-columns: repeat(auto-fit, minmax(230px, 1fr));
-  gap: 10px;
-}
-
-.goals li {
-  display: grid;
-  grid-template-columns: auto 1fr;
-  gap: 0 10px;
-  padding: 10px 14px;
-  border-radius: var(--radius);
-  background: #f8e2cf;
-}
-
-.goals li.met {
-  background: #e4efc8;
-}
-
-.goals span {
-  grid-row: span 2;
-  align-self: center;
-  color: #b82a1a;
-  font-size: 1.4rem;
-}
-
-.goals .met span {
-  color: #2f7d32;
-}
-
 .roll {
   display: grid;
   grid-template-columns: repeat(auto-fill, minmax(70px, 1fr));
   gap: 8px 4px;
+  margin: 0 0 6px;
+  padding: 0;
+  list-style: none;
 }
 
 .roll li {

@@ -5,6 +5,7 @@ import ./testing/playing {
 }
 import ./testing/terrace_pictures { colors_in, flowers_of, is_purple, is_straw, roots_of }
 import ./testing/twin { Twin, way_round }
+import ./rules/crop { Crop }
 
 with test_tabs
 
