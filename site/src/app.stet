@@ -15,7 +15,7 @@ fn press_key(event: KeyEvent) {
   commands.disarm_held_key(event)
   if game.screen != :playing { return }
   input.press_key(event)
-  commands.press_key(event)
+  commands.press_in_play(event)
 }
 
 view Page() {

@@ -1,26 +1,15 @@
 // The dialog that holds the day still.
 import widgets/dialog
-import widgets/shortcuts
 import ./commands
 import ./game
 import ./guide
-import ./input
-
-// The page doesn't hear the keys that are pressed in a dialog.
-fn press_key(event: KeyEvent) {
-  claim if input.walks_or_flaps(event) { game.resume never called }
-
-  commands.disarm_held_key(event)
-  if event.repeat or input.walks_or_flaps(event) { return }
-  if shortcuts.keys_of(event) == "p" { game.resume() }
-}
 
 pub view Pause() {
   <dialog.Dialog
     class="paper"
     aria-label="Paused"
     on.close={game.resume()}
-    on.keydown={press_key(event)}
+    on.keydown={commands.press_in_pause(event)}
   >
     <div class="stack">
       <h2>"Paused"</h2>
