@@ -64,10 +64,6 @@ pub fn senses_at(
   weeds: [Weed],
   supper: Vector?,
 ) -> Senses {
-  claim (result.flag is not none) == eye.is_within(flag_sight, flag.at)
-  claim every neighbor in result.neighbors { eye.is_within(neighbor_sight, neighbor.at) }
-  claim if result.weed is some(at) { eye.is_within(weed_sight, at) }
-  claim if result.supper is some(at) { eye.is_within(supper_sight, at) }
   claim result.is_view_from(eye, hillside, flag, others, supper)
   claim result.sees_only_weeds_among(eye, weeds) and result.misses_no_weed_among(eye, weeds)
 
