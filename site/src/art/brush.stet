@@ -49,7 +49,7 @@ pub fn oval(pen: Pen, color: Str, x: F64, y: F64, across: F64, down: F64, tilt: 
   fill(pen, color)
 }
 
-pub fn trace(pen: Pen, points: [(F64, F64)]) {
+fn trace(pen: Pen, points: [(F64, F64)]) {
   pen.begin_path()
   for (x, y) in points { pen.line_to(x, y) }
 }

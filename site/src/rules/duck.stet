@@ -19,7 +19,7 @@ const names: List<Text> = [
   "Pip", "Sprout", "Button", "Noodle", "Pebble", "Lychee", "Puddle", "Bean",
 ]
 
-pub const snail_sight = 60.0
+const snail_sight = 60.0
 const bill_reach = 13.0
 const bed_radius = 22.0
 
@@ -54,7 +54,7 @@ pub fn Duck.waking(self, at: Vector) -> Duck {
 
 pub fn Duck.name(self) -> Str { names[@number % names.size] }
 
-pub fn Duck.sees_snails_in(self, bed: SnailBed) -> Bool {
+fn Duck.sees_snails_in(self, bed: SnailBed) -> Bool {
   bed.snails > 0 and @at.is_within(snail_sight, bed.spot.vector())
 }
 

@@ -9,11 +9,11 @@ pub const bank_grid = 20
 pub const wall_height = 20.0
 
 // How near to the middle of a bank the water comes.
-pub const bank_margin = 12.0
+const bank_margin = 12.0
 
 pub data Plot { name: Text, left: Int, right: Int, top: Int, bottom: Int }
 
-pub fn Plot.has_bank_at(self, spot: Spot) -> Bool {
+fn Plot.has_bank_at(self, spot: Spot) -> Bool {
   is_inside = @left <= spot.x <= @right and @top <= spot.y <= @bottom
   is_inside and (spot.x == @left or spot.x == @right or spot.y == @top or spot.y == @bottom)
 }

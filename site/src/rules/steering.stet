@@ -5,9 +5,9 @@ import ./flag { Flag }
 import ./hillside { Hillside }
 import ./vector { Vector }
 
-pub const flag_sight = 320.0
-pub const neighbor_sight = 90.0
-pub const weed_sight = 46.0
+const flag_sight = 320.0
+const neighbor_sight = 90.0
+const weed_sight = 46.0
 pub const supper_sight = 150.0
 
 // A flapping flag scatters the ducks that are this near to it.
