@@ -19,11 +19,11 @@ body {
   color: var(--ink);
 }
 
-main:focus, #stage:focus {
+main:focus, #playfield:focus {
   outline: none;
 }
 
-#stage {
+#playfield {
   position: fixed;
   inset: 0;
   width: 100%;
@@ -32,7 +32,7 @@ main:focus, #stage:focus {
   touch-action: none;
 }
 
-#stage.pinched {
+#playfield.pinched {
   touch-action: auto;
 }
 

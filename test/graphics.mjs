@@ -21,7 +21,7 @@ await test("a day waits out a reset, and goes on as it would have", upright, asy
   await page.play(0.75)
 
   const [clock, words] = await resetGraphics(page, async () => {
-    const pen = document.querySelector("#stage").getContext("2d")
+    const pen = document.querySelector("#playfield").getContext("2d")
     const text = selector => document.querySelector(selector)?.textContent
     await giveFrame(250)
     const words = text(".waiting")

@@ -128,7 +128,7 @@ await test("a mouse aims at what's under it once a pinch is undone", laptop, asy
 
 await test("a pinch holds up only a day that's being played", phone, async page => {
   const words = "The day is waiting. Pinch back to see the whole window."
-  const picture = () => page.run(() => document.querySelector("#stage").toDataURL())
+  const picture = () => page.run(() => document.querySelector("#playfield").toDataURL())
   await page.pinch(middle, 120, 300)
   assert.ok(await page.zoom() >= 2, "the pinch didn't zoom in")
   const behindTheMenu = await picture()

@@ -8,7 +8,7 @@ import ./hud { Hud }
 import ./input
 import ./menu { Menu }
 import ./pause { Pause }
-import ./stage { Stage }
+import ./playfield { Playfield }
 import ./waiting { Waiting }
 
 fn press_key(event: KeyEvent) {
@@ -25,7 +25,7 @@ view Page() {
     on.pointermove={input.move_in_window(event)}
     on.pointerleave={input.leave_window(event)}
   >
-    <Stage/>
+    <Playfield/>
     match game.screen {
       :menu => <Menu/>
       :playing | :paused => <Hud/>

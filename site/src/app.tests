@@ -11,8 +11,8 @@ test "the canvas follows the window's size" {
   tab = open_tab("/")
   tab.resize(900, 500, pixel_ratio: 2.0)
   wait(100ms)
-  expect tab.attribute(css("#stage"), "width") == "1800"
-  expect tab.attribute(css("#stage"), "height") == "1000"
+  expect tab.attribute(css("#playfield"), "width") == "1800"
+  expect tab.attribute(css("#playfield"), "height") == "1000"
 }
 
 // Where a ring can appear in a window of this size, on any hillside. In a close view, that's all
@@ -52,7 +52,7 @@ test "on a phone that has no room to save anything, no notice covers the rings" 
 }
 
 // Whatever the page or Stet draws over the canvas. A tooltip's backdrop can't be seen.
-const everything = css("body *:not(main, #stage, .floating-backdrop)")
+const everything = css("body *:not(main, #playfield, .floating-backdrop)")
 
 // These sizes are on each side of the style sheet's limits. The first advice is the longest.
 test "in any window, nothing is over a ring, even with a tooltip up and no room to save" {

@@ -80,7 +80,7 @@ pub fn call_home() {
   @today.call_home()
 
   // The button is about to be disabled, and some browsers would send it no more keys.
-  Window.focus("stage")
+  Window.focus("playfield")
 }
 
 pub fn pause() {

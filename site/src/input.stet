@@ -100,7 +100,7 @@ pub action resume() {
   await next_draw()
   hoverer = @pointing.hoverer else return
   under = document.element_from_point(hoverer.at.x, hoverer.at.y) else return
-  if under.id != "stage" { return }
+  if under.id != "playfield" { return }
   box = under.get_bounding_client_rect()
   @pointing.resume(box.width, box.height, viewpoint.in_play)
 }

@@ -228,6 +228,6 @@ class Page {
   isPaused() { return this.run(() => document.querySelector("dialog[open]") !== null) }
 
   flagIsOver() {
-    return this.run(() => document.querySelector("#stage").ariaLabel.match(/over (.*)\./)[1])
+    return this.run(() => document.querySelector("#playfield").ariaLabel.match(/over (.*)\./)[1])
   }
 }

@@ -36,8 +36,8 @@ export async function expectPictures(page, expected) {
 // `meanwhile` runs in the page, as soon as the graphics have gone.
 export async function resetGraphics(page, meanwhile = () => {}) {
   await page.run(`() => {
-    const stage = document.querySelector("#stage")
-    const lost = new Promise(resolve => stage.addEventListener("contextlost", resolve))
+    const playfield = document.querySelector("#playfield")
+    const lost = new Promise(resolve => playfield.addEventListener("contextlost", resolve))
     window.meanwhile = lost.then(${meanwhile})
   }`)
 

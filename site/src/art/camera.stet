@@ -4,9 +4,9 @@ import ../rules/vector { Vector }
 
 // The part of the picture that has the whole hillside. A window of another shape shows more round
 // it.
-const stage = Area { left: 0.0, top: 0.0, right: 1280.0, bottom: 800.0 }
+const hill_area = Area { left: 0.0, top: 0.0, right: 1280.0, bottom: 800.0 }
 
-// A window that's upright, and no wider than this, gets a close view of half the stage's width.
+// A window that's upright, and no wider than this, gets a close view of half the picture's width.
 const widest_phone = 600.0
 const close_width = 640.0
 
@@ -47,19 +47,24 @@ pub fn slide_after(slide: F64, flag_x: F64) -> F64 {
   claim if is_sensible and result < slide { flag_x - result <= 213.34 }
 
   third = close_width / 3.0
-  slide.clamp(flag_x - 2.0 * third, flag_x - third).clamp(0.0, stage.width() - close_width)
+  slide.clamp(flag_x - 2.0 * third, flag_x - third).clamp(0.0, hill_area.width() - close_width)
 }
 
 fn Camera.zoom(self) -> F64 {
   if @slide is not none { return @width / close_width }
-  min(@width / stage.width(), @height / stage.height())
+  min(@width / hill_area.width(), @height / hill_area.height())
 }
 
 // All of the picture that the window can show, by sliding if it has to.
 pub fn Camera.panorama(self) -> Area {
-  spare = (Vector { x: @width, y: @height } / @zoom() - stage.at(1.0, 1.0)) / 2.0
+  spare = (Vector { x: @width, y: @height } / @zoom() - hill_area.at(1.0, 1.0)) / 2.0
   beside = if @slide is none { spare.x } else { 0.0 }
-  Area { left: -beside, top: -spare.y, right: stage.right + beside, bottom: stage.bottom + spare.y }
+  Area {
+    left: -beside,
+    top: -spare.y,
+    right: hill_area.right + beside,
+    bottom: hill_area.bottom + spare.y,
+  }
 }
 
 // The part of the picture that the window shows.

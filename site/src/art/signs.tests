@@ -11,9 +11,9 @@ with test_tabs
 
 // Reads the rings as soon as one on this terrace is showing, is half full, and is full.
 fn watch_rings_fill(edit twin: Twin, terrace: Plot, shot: Shot = laptop_shot) {
-  for stage in [1, 60, 120] {
+  for ticks in [1, 60, 120] {
     twin.play_until(
-      day => crop_in(terrace, day.crop).rice.any(rice => rice.patch.warned_ticks() >= stage)
+      day => crop_in(terrace, day.crop).rice.any(rice => rice.patch.warned_ticks() >= ticks)
     )
     tab = twin.look()
     var filled = 0
@@ -23,7 +23,7 @@ fn watch_rings_fill(edit twin: Twin, terrace: Plot, shot: Shot = laptop_shot) {
       }
     }
 
-    if stage == 120 { expect filled >= 6 }
+    if ticks == 120 { expect filled >= 6 }
   }
 }
 

@@ -7,7 +7,7 @@ import ../rules/save { Save }
 import ../rules/season { Season }
 import ../rules/vector { Vector }
 
-pub const canvas = css("#stage")
+pub const canvas = css("#playfield")
 
 // In a window of this size, one unit of the picture is one pixel.
 pub fn open_menu(

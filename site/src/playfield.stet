@@ -1,4 +1,4 @@
-// The canvas that fills the window.
+// The canvas that fills the window, on which the day is played.
 import browser
 import ./art/scene
 import ./game
@@ -13,7 +13,7 @@ live whereabouts = match game.today.hillside.plot_at(game.today.flag.at) {
   none => "The flag is over dry land."
 }
 
-pub view Stage() {
+pub view Playfield() {
   live hill = game.today.hill
   live is_close = @lens.slide is not none
   live restorations = graphics.foreground.restorations + graphics.backdrop.restorations
@@ -39,7 +39,7 @@ pub view Stage() {
   }
 
   <canvas
-    id="stage"
+    id="playfield"
     class.pinched={viewpoint.pinch is not none}
     width={@lens.pixel_width()}
     height={@lens.pixel_height()}
