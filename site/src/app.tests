@@ -2,7 +2,10 @@ import test_tabs { BoundingBox, BrowserTab, css, open_tab, role, wait }
 import ./art/camera { Camera, bend }
 import ./rules/day { Day }
 import ./rules/hills { Hill }
-import ./testing/playing { advice_shown, idle_through_a_day, open_game, open_menu, store }
+import ./rules/vector { Vector }
+import ./testing/playing {
+  advice_shown, idle_through_a_day, open_game, open_menu, point_at, reading, store, title_shown,
+}
 import ./testing/samples { idle_evening }
 
 with test_tabs
@@ -154,4 +157,27 @@ test "random clicks and keys never break the page" {
   set_time_limit(2m)
   tab = open_menu()
   tab.run_random_steps(40)
+}
+
+test "the README's first day goes as it says, at a brisk pace or a slow one" {
+  set_time_limit(2m)
+  steps = each(12, 20)
+  tab = open_game()
+  (pond, weeds) = (Vector { x: 380.0, y: 660.0 }, Vector { x: 530.0, y: 510.0 })
+  point_at(tab, pond.x, pond.y)
+  wait(10s)
+  expect reading(tab, "ducks") == "12 out, 0 home"
+  for (from, to) in [(pond, weeds), (weeds, pond)] {
+    for step in 1..=steps {
+      place = from + (to - from) * (F64(step) / F64(steps))
+      point_at(tab, place.x, place.y)
+      wait(250ms)
+    }
+  }
+
+  expect reading(tab, "weeds") != "0%"
+  tab.press("h")
+  wait(31s)
+  expect tab.is_visible("Counted through the gate: 12 of 12")
+  expect title_shown(tab) == "The weeds won today ☆☆☆"
 }
