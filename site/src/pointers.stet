@@ -155,9 +155,9 @@ pub fn Pointers.resume(edit self, width: F64, height: F64, camera: Camera) {
 
 // Whether the aim is this pointer's, and is whatever is under it however the view moves.
 spec fn Pointers.follows(self, pointer: Position, stretch: Vector) -> Bool {
-  @is_aimed_by(pointer.id) and every later: Camera {
-    identical(@aim(later), some(place_under(pointer, stretch, later)))
-  }
+  point = Vector { x: pointer.at.x * stretch.x, y: pointer.at.y * stretch.y }
+  @is_aimed_by(pointer.id)
+    and every later: Camera { identical(@aim(later), some(later.place_at(point))) }
 }
 
 spec fn Pointers.is_aimed_by(self, id: Int) -> Bool {
